@@ -1,0 +1,76 @@
+fn poisson(mean: F64) -> Demand { Demand { model: :poisson, mean, variance: mean } }
+
+fn bursty(mean: F64, variance: F64) -> Demand {
+  Demand { model: :negative_binomial, mean, variance }
+}
+
+test "the bell curve's tail matches the printed tables" {
+  demand = Demand { model: :normal, mean: 100.5, variance: 100.0 }
+  expect demand.chance_above(100) == 0.5
+  expect demand.chance_above(110).is_near(0.158655254, 1e-9)
+  expect demand.chance_above(130).is_near(0.001349898, 1e-9)
+  expect demand.chance_above(80).is_near(0.977249868, 1e-9)
+}
+
+test "Poisson's tail matches the printed tables" {
+  expect poisson(2.0).chance_above(0).is_near(0.8647, 5e-5)
+  expect poisson(2.0).chance_above(4).is_near(0.0527, 5e-5)
+  expect poisson(10.0).chance_above(15).is_near(0.0487, 5e-5)
+}
+
+test "an item that never sells never runs out" {
+  expect poisson(0.0).chance_above(each(0, 1, 1000)) == 0.0
+}
+
+test "a negative binomial of shape 1 has a geometric tail, however long" {
+  mean = each(0.01, 1.0, 40.0, 1e6)
+  units = each(0, 1, 7, 300, 900_000, 5_000_000)
+  expected = (mean / (mean + 1.0)).pow(F64(units + 1))
+  expect bursty(mean, mean * (mean + 1.0)).chance_above(units).is_near(expected, 1e-7)
+}
+
+test "the count models approach the bell curve at a billion units" {
+  variance = each(1e9, 1.02e9, 1e11)
+  counted = if variance == 1e9 { poisson(1e9) } else { bursty(1e9, variance) }
+  curve = Demand { model: :normal, mean: 1e9, variance }
+  units = (1e9 + each(-2.0, 0.0, 0.1, 3.0) * variance.sqrt()).to_int(0, 1 << 40)
+    else panic("it's about a billion")
+  expect counted.chance_above(units).is_near(curve.chance_above(units), 5e-4)
+}
+
+type Hundredths = Int where 1 <= it <= 5000
+
+// The plain versions use no lgamma: they start at zero units and go up by ratios.
+test "the count models match a plain sum" (mean_part: Hundredths, excess_part: Hundredths?) {
+  mean = F64(mean_part) / 100.0
+  excess = F64(excess_part else 0) / 100.0
+  demand = if excess == 0.0 { poisson(mean) } else { bursty(mean, mean * (1.0 + excess)) }
+  var chance = if excess == 0.0 { (-mean).exp() } else { (1.0 + excess).pow(-mean / excess) }
+  var above = 1.0
+  for units in 0..120 {
+    above -= chance
+    expect demand.log_chance_of(units).exp().is_near(chance, 1e-9)
+    expect demand.chance_above(units).is_near(above, 1e-9)
+    chance *= (mean + F64(units) * excess) / (F64(units + 1) * (1.0 + excess))
+  }
+}
+
+test "the bell curve's chances add up to its tail" (mean: Hundredths, variance: Hundredths) {
+  demand = Demand { model: :normal, mean: F64(mean) / 100.0, variance: F64(variance) / 100.0 }
+  var above = 1.0
+  for units in 0..120 {
+    above -= demand.log_chance_of(units).exp()
+    expect demand.chance_above(units).is_near(above, 1e-12)
+  }
+}
+
+test "two days' demand is the sum of two independent days" {
+  day = each(poisson(3.0), bursty(0.5, 6.0))
+  total = each(0, 1, 5, 20)
+  var chance = 0.0
+  for first in 0..=total {
+    chance += (day.log_chance_of(first) + day.log_chance_of(total - first)).exp()
+  }
+
+  expect day.over(2).log_chance_of(total).exp().is_near(chance, 1e-12)
+}
