@@ -39,29 +39,36 @@ test "the count models approach the bell curve at a billion units" {
 }
 
 type Hundredths = Int where 1 <= it <= 5000
+type FewUnits = Int where 0 <= it < 120
 
-// The plain versions use no lgamma: they start at zero units and go up by ratios.
-test "the count models match a plain sum" (mean_part: Hundredths, excess_part: Hundredths?) {
+// The plain version uses no lgamma: it starts at zero units and goes up by ratios.
+test "the count models match a plain sum" (
+  mean_part: Hundredths,
+  excess_part: Hundredths?,
+  units: FewUnits,
+) {
   mean = F64(mean_part) / 100.0
   excess = F64(excess_part else 0) / 100.0
-  demand = if excess == 0.0 { poisson(mean) } else { bursty(mean, mean * (1.0 + excess)) }
   var chance = if excess == 0.0 { (-mean).exp() } else { (1.0 + excess).pow(-mean / excess) }
-  var above = 1.0
-  for units in 0..120 {
+  var above = 1.0 - chance
+  for count in 0..units {
+    chance *= (mean + F64(count) * excess) / (F64(count + 1) * (1.0 + excess))
     above -= chance
-    expect demand.log_chance_of(units).exp().is_near(chance, 1e-9)
-    expect demand.chance_above(units).is_near(above, 1e-9)
-    chance *= (mean + F64(units) * excess) / (F64(units + 1) * (1.0 + excess))
   }
+
+  demand = if excess == 0.0 { poisson(mean) } else { bursty(mean, mean * (1.0 + excess)) }
+  expect demand.log_chance_of(units).exp().is_near(chance, 1e-9)
+  expect demand.chance_above(units).is_near(above, 1e-9)
 }
 
-test "the bell curve's chances add up to its tail" (mean: Hundredths, variance: Hundredths) {
+test "the bell curve's chances are the steps in its tail" (
+  mean: Hundredths,
+  variance: Hundredths,
+  units: FewUnits,
+) {
   demand = Demand { model: :normal, mean: F64(mean) / 100.0, variance: F64(variance) / 100.0 }
-  var above = 1.0
-  for units in 0..120 {
-    above -= demand.log_chance_of(units).exp()
-    expect demand.chance_above(units).is_near(above, 1e-12)
-  }
+  at_least = if units == 0 { 1.0 } else { demand.chance_above(units - 1) }
+  expect demand.log_chance_of(units).exp().is_near(at_least - demand.chance_above(units), 1e-12)
 }
 
 test "two days' demand is the sum of two independent days" {

@@ -1,0 +1,75 @@
+import random
+import ./fit
+import ./quantities { DailyUnits }
+
+fn fitted(days: [DailyUnits]) -> Demand { fit.best_model(days) else panic("there are days") }
+
+test "the level covers the delivery time and one day more" {
+  // A Poisson total with a mean of 10 is above 14 with a chance of 8.3%, and above 15 with 4.9%.
+  daily = Demand { model: :poisson, mean: 2.0, variance: 2.0 }
+  expect reorder_level(daily, 4, 5) == 15
+  expect reorder_level(daily, 4, 4.8) == 16
+  expect reorder_level(daily, 4, 8.4) == 14
+}
+
+test "the bell curve's level is the textbook mean plus safety stock" {
+  // Nine days have a mean of 900 and a standard deviation of 30, and 900 + 1.96 * 30 is 958.8.
+  expect reorder_level(Demand { model: :normal, mean: 100.0, variance: 100.0 }, 8, 2.5) == 959
+}
+
+test "an item that never sells needs no stock" {
+  expect reorder_level(fitted([0, 0, 0, 0, 0]), 999, 0.0001) == 0
+}
+
+test "the largest sales, lead times and risks all get a level" {
+  most = 1_000_000
+  daily = fitted(
+    each(
+      [most],
+      [most, most, most, most],
+      [most, 0, most, 0],
+      List.filled_by(36_400, day => if day == 0 { most } else { 0 }),
+      List.filled_by(36_400, day => if day == 0 { 1 } else { 0 }),
+    )
+  )
+  lead_days = each(0, 999)
+  expect reorder_level(daily, lead_days, 0.0001) > reorder_level(daily, lead_days, 99.9999)
+}
+
+test "less risk or a slower delivery never lowers the level of a fitted model" (
+  first_day: DailyUnits,
+  days: List<DailyUnits>,
+  lead_days: LeadDays,
+  one: Risk,
+  other: Risk,
+) {
+  daily = fitted([first_day] + days)
+  (strict, loose) = if one <= other { (one, other) } else { (other, one) }
+  level = reorder_level(daily, lead_days, strict)
+  expect level >= reorder_level(daily, lead_days, loose)
+  expect level >= reorder_level(daily, lead_days / 2, strict)
+}
+
+type Seller = steady | occasional | in_bursts
+
+// None of these sellers follows one of the models exactly.
+fn day_of_sales(edit rng: random.Rng, seller: Seller) -> DailyUnits {
+  match seller {
+    :steady => rng.between(30, 50)
+    :occasional => if rng.chance(0.3) { rng.between(1, 2) } else { 0 }
+    :in_bursts => if rng.chance(0.08) { rng.between(4, 20) } else { 0 }
+  }
+}
+
+test "on days that it hasn't seen, a level runs out about as often as was asked" {
+  seller = each(Seller.all)
+  var rng = random.new(7)
+  level = reorder_level(fitted(List.filled_by(2000, _ => day_of_sales(edit rng, seller))), 9, 5)
+  totals =
+    List.filled_by(4000, _ => List.filled_by(10, _ => Int(day_of_sales(edit rng, seller))).sum())
+
+  // Exactly 5% would be 200. Levels are whole units, so for a slow seller the level itself may be
+  // much safer than was asked, but one unit less shouldn't be.
+  expect totals.count(total => total > level) <= 280
+  expect totals.count(total => total > level - 1) >= 120
+}
