@@ -1,0 +1,58 @@
+fn march(day: Int) -> Date { Date.of(2026, 3, day) else panic("it's a day in March") }
+
+fn open(day: Int, sold: DailyUnits) -> Day { Day { date: march(day), sold, was_available: true } }
+fn out(day: Int, sold: DailyUnits) -> Day { Day { date: march(day), sold, was_available: false } }
+
+fn history_of(records: [Day]) -> History {
+  var history = History.new()
+  for record in records { history.add(record) }
+  history
+}
+
+test "records are put in order, and those outside the period are left out" {
+  history = history_of([open(4, 40), open(1, 10), out(3, 0), open(5, 50), open(2, 20)])
+  expect history.days(march(2), march(4), :refuse) == [open(2, 20), out(3, 0), open(4, 40)]
+}
+
+test "a day can't be recorded twice" {
+  expect history_of([open(1, 5), out(1, 0)]) fails RepeatedDay { .. }
+}
+
+test "the days before an item's first record aren't gaps" {
+  expect history_of([open(9, 1)]).days(march(1), march(9), each(Gaps.all)) == [open(9, 1)]
+  expect history_of([]).days(march(1), march(9), each(Gaps.all)).is_empty()
+}
+
+test "a gap is refused, at the start, in the middle or at the end" {
+  missing = each(2, 3, 4)
+  history = history_of([1, 2, 3, 4].filter(day => day != missing).map(day => open(day, 1)))
+  expect history.days(march(2), march(4), :refuse) fails MissingDay { date }
+    and date == march(missing)
+}
+
+test "gaps can be days when the item was unavailable" {
+  expect history_of([open(1, 5), open(3, 6)]).days(march(1), march(4), :unavailable)
+    == [open(1, 5), out(2, 0), open(3, 6), out(4, 0)]
+}
+
+test "gaps can be days with no sales, but not while the shelf is empty" {
+  history = history_of([open(1, 5), out(3, 2), open(6, 1)])
+  expect history.days(march(1), march(7), :zero)
+    == [open(1, 5), open(2, 0), out(3, 2), out(4, 0), out(5, 0), open(6, 1), open(7, 0)]
+  expect history.days(march(5), march(6), :zero) == [out(5, 0), open(6, 1)]
+}
+
+test "a day that ran out only counts if it beat the average available day" {
+  days = [open(1, 4), out(2, 0), open(3, 0), out(4, 2), out(5, 3)]
+  expect demand_days(days) == [open(1, 4), open(3, 0), out(5, 3)]
+}
+
+test "an item that always sold out is judged by what it did sell" {
+  expect demand_days([out(1, 6), out(2, 0), out(3, 1)]) == [out(1, 6), out(3, 1)]
+}
+
+test "unavailable days never lower the average demand" (days: List<Day>) {
+  available = days.filter(day => day.was_available)
+  counted = demand_days(days)
+  expect units_sold(counted) * available.size >= units_sold(available) * counted.size
+}
