@@ -1,0 +1,90 @@
+import ./quantities { DailyUnits }
+
+type Few = Int where 0 <= it <= 12
+type ShortWait = Int where 0 <= it <= 4
+
+fn date_of(index: Int) -> Date {
+  Date.of(2026, 3, 1)?.plus_days(index) else panic("it's soon after March 2026")
+}
+
+fn days_of(wanted: [Int]) -> List<Day> {
+  List.filled_by(wanted.size, index => Day {
+    date: date_of(index),
+    sold: DailyUnits(wanted[index]),
+    was_available: true,
+  })
+}
+
+test "a burst empties the shelf until the delivery comes" {
+  expect replay(days_of([2, 9, 1, 3, 4]), 8, 2, 6) == Replay {
+    sold: 15,
+    shortages: [Shortage { date: date_of(1), units: 3 }, Shortage { date: date_of(2), units: 1 }],
+    orders: [6, 6, 0, 0, 6],
+  }
+}
+
+test "with no lead time, an order is on the shelf the next morning" {
+  expect replay(days_of([5, 5, 5]), 5, 0, 1)
+    == Replay { sold: 15, shortages: [], orders: [5, 5, 5] }
+}
+
+test "stock on its way isn't ordered again" {
+  expect replay(days_of([4, 0, 0, 0, 0]), 4, 3, 1).orders == [4, 0, 0, 0, 0]
+}
+
+test "no days give an empty replay" {
+  expect replay([], 4, 3, 1) == Replay { sold: 0, shortages: [], orders: [] }
+}
+
+test "a level that covers the busiest stretch until a delivery is never short" (
+  wanted: List<Few>,
+  lead_days: ShortWait,
+  pack_size: PackSize,
+) {
+  stretches = List.filled_by(
+    wanted.size,
+    at => wanted[at..].first_items(lead_days + 1).sum(units => Int(units)),
+  )
+  days = days_of(wanted.map(units => Int(units)))
+  expect replay(days, stretches.max() else 0, lead_days, pack_size).shortages.is_empty()
+}
+
+// The model moves one unit and one pack at a time, and keeps the day on which each pack is due.
+test "matches a plain model" (
+  wanted: List<Few>,
+  level: Few,
+  lead_days: ShortWait,
+  extra: ShortWait,
+) {
+  pack_size = extra + 1
+  var shelf: Int = level, due = List<Int>()
+  var expected = Replay { sold: 0, shortages: [], orders: [] }
+  for today, customers in wanted {
+    shelf += due.count(day => day == today) * pack_size
+    due.retain(day => day != today)
+
+    var turned_away = 0
+    for _ in 0..customers {
+      if shelf == 0 {
+        turned_away += 1
+      } else {
+        shelf -= 1
+        expected.sold += 1
+      }
+    }
+
+    if turned_away > 0 {
+      expected.shortages.push(Shortage { date: date_of(today), units: turned_away })
+    }
+
+    var packs = 0
+    while shelf + due.size * pack_size < level {
+      due.push(today + lead_days + 1)
+      packs += 1
+    }
+
+    expected.orders.push(packs * pack_size)
+  }
+
+  expect replay(days_of(wanted.map(units => Int(units))), level, lead_days, pack_size) == expected
+}
