@@ -1,0 +1,80 @@
+// Reads the buyer's two CSV files.
+import csv
+import time { Date }
+import ./history { Day, History }
+import ./quantities { DailyUnits, LeadDays, PackSize, Risk, Stock }
+
+pub type Name = Text where not it.is_empty(), "can't be blank"
+
+pub data Item {
+  name: Name,
+  lead_days: LeadDays,
+  pack_size: PackSize,
+  risk: Risk,
+  on_hand: Stock,
+  on_order: Stock,
+}
+
+Item is csv.Csv { name as "item", risk as "risk_percent" }
+
+// `available` has no default, so that a misspelled heading can't turn empty shelves into no demand.
+data SalesRow { item: Name, date: Date, sold: DailyUnits, available: Bool }
+
+SalesRow is csv.Csv
+
+pub data Sales { histories: Map<Text, History>, last_date: Date }
+
+pub data InvalidFile { message: Text }
+
+pub fn read_items(text: Str) -> List<Item> {
+  var items = List<Item>(), names = Set<Text>()
+  each_row<Item>(text, (item, line) => {
+    if names.has(item.name) { fail invalid_line(line, "{item.name} is listed twice") }
+    names.add(item.name)
+    items.push(item)
+  })
+
+  if items.is_empty() { fail InvalidFile { message: "there are no items" } }
+  items
+}
+
+// A date after `latest_allowed` is refused, since one mistyped year would make every item's real
+// sales look too old to use.
+pub fn read_sales(text: Str, latest_allowed: Date) -> Sales {
+  var histories = Map<Text, History>(), latest: Date? = none
+  each_row<SalesRow>(text, (row, line) => {
+    if row.date > latest_allowed { fail invalid_line(line, "{row.date} is in the future") }
+    if row.date >= (latest else row.date) { latest = row.date }
+
+    day = Day { date: row.date, sold: row.sold, was_available: row.available }
+    histories.get_or_insert_by(row.item, () => History.new()).add(day) catch _ {
+      fail invalid_line(line, "{row.item} already has a row for {row.date}")
+    }
+  })
+
+  last_date = latest else fail InvalidFile { message: "there are no sales" }
+  Sales { histories, last_date }
+}
+
+fn invalid_line(line: Int, problem: Str) -> InvalidFile {
+  InvalidFile { message: "{problem}, on line {line}" }
+}
+
+// Passes each record to `handle`, with the number of its line.
+fn each_row<Row: csv.Csv + Owned>(text: Str, handle: fn(Row, Int) fails InvalidFile) {
+  {
+    var reader = csv.named_reader(text, ',')
+    reader.rename_columns(name => name.trim().lower_ascii())
+    while reader.next() {
+      // A spreadsheet saves a blank row as a row of empty cells.
+      if reader.row.all(cell => cell.is_blank()) { continue }
+      handle(reader.decode<Row>(csv.RecordOptions { trim_cells: true }), reader.line)
+    }
+  } catch e {
+    fail match e {
+      csv.ParseError(problem) => invalid_line(problem.line, "{problem.kind.message()}")
+      csv.RecordError(problem) => InvalidFile { message: problem.text() }
+      InvalidFile(problem) => problem
+    }
+  }
+}

@@ -1,0 +1,71 @@
+const items_header = "item,lead_days,pack_size,risk_percent,on_hand,on_order\n"
+const sales_header = "item,date,sold,available\n"
+
+fn march(day: Int) -> Date { Date.of(2026, 3, day) else panic("it's a day in March") }
+
+fn items_problem(rows: Str) -> Text {
+  _ = read_items(items_header + rows) catch e { return e.message }
+  "accepted"
+}
+
+fn sales_problem(text: Str) -> Text {
+  _ = read_sales(text, march(20)) catch e { return e.message }
+  "accepted"
+}
+
+test "columns are found by name, in a file as a spreadsheet saves it" {
+  text = "\u{feff}On_Order,note, Item ,risk_percent,pack_size,on_hand,lead_days\r\n"
+    + "24,new, Oat milk ,2.5,12,7,3\r\n,,,,,,\r\n"
+  expect read_items(text)
+    == [Item { name: "Oat milk", lead_days: 3, pack_size: 12, risk: 2.5, on_hand: 7, on_order: 24 }]
+}
+
+test "an item's numbers are checked" {
+  expect items_problem("tea,0,1,0.0001,0,0") == "accepted"
+  expect items_problem("tea,3,0,5,0,0") == "pack_size: must be 1 to 1000000, on line 2"
+  expect items_problem(each("tea,3,6,0,0,0", "tea,3,6,100,0,0"))
+    == "risk_percent: must be more than 0 and less than 100, on line 2"
+  expect items_problem("tea,-1,6,5,0,0") == "lead_days: must be 0 to 999, on line 2"
+  expect items_problem("tea,3,6,5,-1,0") == "on_hand: must be 0 to 1000000000000, on line 2"
+  expect items_problem("tea,3,6,5,0,")
+    == "on_order: is empty, but must be a whole number, on line 2"
+  expect items_problem(" ,3,6,5,0,0") == "item: can't be blank, on line 2"
+}
+
+test "each item is listed once, and there's at least one" {
+  expect items_problem("tea,3,6,5,0,0\ntea,3,6,5,0,0") == "tea is listed twice, on line 3"
+  expect items_problem("") == "there are no items"
+}
+
+test "sales are sorted into each item's history" {
+  rows = "tea,2026-03-02,0,no\njam,2026-03-03,1,yes\ntea,2026-03-01,4,yes\n"
+  sales = read_sales(sales_header + rows, march(3))
+  expect sales.last_date == march(3)
+  expect sales.histories.keys() == ["tea", "jam"]
+  tea = sales.histories.get("tea") else panic("it's a key")
+  expect tea.days(march(1), march(2), :refuse) == [
+    Day { date: march(1), sold: 4, was_available: true },
+    Day { date: march(2), sold: 0, was_available: false },
+  ]
+}
+
+test "availability is never assumed" {
+  expect sales_problem("item,date,sold,availble\ntea,2026-03-01,0,no")
+    == "available: there's no column with this name (no field matches 'availble'), on line 2"
+  expect sales_problem(sales_header + "tea,2026-03-01,0,")
+    == "available: is empty, but must be true or false, on line 2"
+}
+
+test "sales that can't be right are refused" {
+  expect sales_problem(sales_header + "tea,2026-03-21,1,yes")
+    == "2026-03-21 is in the future, on line 2"
+  expect sales_problem(sales_header + "tea,2026-03-01,1,yes\ntea,2026-03-01,2,yes")
+    == "tea already has a row for 2026-03-01, on line 3"
+  expect sales_problem(sales_header + "tea,2026-03-01,-1,yes")
+    == "sold: must be 0 to 1000000, on line 2"
+  expect sales_problem(sales_header + "tea,2026-02-30,1,yes")
+    == "date: must be a date, such as 2026-01-02, on line 2"
+  expect sales_problem(sales_header + "tea,2026-03-01,1")
+    == "a row has a different number of cells than the header, on line 2"
+  expect sales_problem(each("", sales_header)) == "there are no sales"
+}
