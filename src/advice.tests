@@ -1,0 +1,59 @@
+import ./quantities { DailyUnits, Risk }
+import ./replay { Shortage }
+
+fn date_of(index: Int) -> Date {
+  Date.of(2026, 3, 1)?.plus_days(index) else panic("it's soon after March 2026")
+}
+
+// None stands for a day when the item was unavailable.
+fn days_of(sales: [DailyUnits?]) -> List<Day> {
+  List.filled_by(sales.size, index => {
+    Day { date: date_of(index), sold: sales[index] else 0, was_available: sales[index] is not none }
+  })
+}
+
+fn tea() -> Item {
+  Item { name: "tea", lead_days: 4, pack_size: 6, risk: 5, on_hand: 3, on_order: 5 }
+}
+
+test "an item is fitted, given a level, ordered and replayed" {
+  // Five days at a Poisson mean of 2 need a level of 15, which is 7 more than the stock.
+  expect advise(tea(), days_of([1, none, 2, none, 3]), date_of(2)) == Advice {
+    daily: Demand { model: :poisson, mean: 2.0, variance: 2.0 },
+    days_used: 3,
+    level: 15,
+    order: :now(2, 12),
+    replay: Replay { sold: 5, shortages: [], orders: [6, 0] },
+  }
+}
+
+test "a burst beyond the level shows up in the replay, if it's recent" {
+  days = days_of(List.filled_by(200, index => if index is 20 | 190 { some(30) } else { some(0) }))
+  advice = advise(tea(), days, date_of(150)) else panic("there are sales")
+  expect advice.replay.shortages == [Shortage { date: date_of(190), units: 30 - advice.level }]
+}
+
+test "an item that was never available gets no advice" {
+  expect advise(tea(), days_of([]), date_of(0)) is none
+  expect advise(tea(), days_of([none, none]), date_of(0)) is none
+}
+
+test "days when the shelf was empty change nothing, wherever they fall" (
+  item: Item,
+  sales: List<DailyUnits?>,
+  replay_from: u8,
+) {
+  days = days_of(sales)
+  expect advise(item, days, date_of(replay_from))
+    == advise(item, days.filter(day => day.was_available), date_of(replay_from))
+}
+
+test "asking for fewer shortages never lowers the advised level" (
+  item: Item,
+  days: List<Day>,
+  risk: Risk,
+) {
+  given = advise(item, days, date_of(0))?.level else 0
+  changed = advise(Item { ..item, risk }, days, date_of(0))?.level else 0
+  expect if risk <= item.risk { changed >= given } else { changed <= given }
+}
