@@ -12,6 +12,7 @@ pub data Replay {
   orders: List<Size>,  // The units ordered on each evening, which are often none.
 }
 
+pub fn Replay.day_count(self) -> Size { @orders.size }
 pub fn Replay.units_short(self) -> Size { @shortages.sum(shortage => shortage.units) }
 
 // The shelf starts with just the level on it, and nothing is on its way. A customer who finds it

@@ -1,0 +1,103 @@
+// Lays out the advice for the buyer.
+import time { Date }
+import unicode
+import ./advice { Advice }
+import ./input { Item }
+import ./order { Order }
+
+// Advice that rests on fewer days than this comes with a warning.
+const reliable_days = 28
+
+pub data Entry { item: Item, days_unavailable: Size, advice: Advice? }
+
+pub fn report(entries: [Entry], replay_from: Date, last_date: Date) -> Text {
+  var sections: List<Text> = [
+    "Advice from sales up to {last_date}\n" + advice_table(entries),
+    "Replay from {replay_from}\n" + replay_table(entries),
+    shortages_section(entries),
+  ]
+  warnings = entries.filter_map(entry => warning_row(entry))
+  if not warnings.is_empty() {
+    sections.push("Warnings\n" + unicode.format_table(warnings, []))
+  }
+
+  sections.join("\n")
+}
+
+fn advice_table(entries: [Entry]) -> Text {
+  var rows: List<List<Text>> = [
+    [
+      "Item", "Model", "Days used", "Days out", "Per day", "Level", "On hand", "On order",
+      "Reorder",
+    ],
+  ]
+  for entry in entries {
+    item = entry.item
+    advice = entry.advice
+    rows.push([
+      item.name,
+      advice?.daily.model.title else "-",
+      "{advice?.days_used else 0}",
+      "{entry.days_unavailable}",
+      advice.map(known => known.daily.mean.to_fixed(2)) else "-",
+      advice.map(known => "{known.level}") else "-",
+      "{item.on_hand}",
+      "{item.on_order}",
+      advice.map(known => describe(known.order)) else "no advice",
+    ])
+  }
+
+  unicode.format_table(rows, [:left, :left, :right, :right, :right, :right, :right, :right])
+}
+
+fn describe(order: Order) -> Text {
+  match order {
+    :now(packs, units) => {
+      "now: buy {packs.with_noun("pack", "packs")} ({units.with_noun("unit", "units")})"
+    }
+    :in_days(days) => "in about {days.with_noun("day", "days")}"
+    :not_needed => "not needed"
+  }
+}
+
+// An item with no days to replay is left out, since a row of zeros would read as no shortages.
+fn replay_table(entries: [Entry]) -> Text {
+  var rows: List<List<Text>> = [["Item", "Days", "Orders", "Sold", "Days short", "Units short"]]
+  for entry in entries {
+    replay = entry.advice?.replay else continue
+    if replay.day_count() == 0 { continue }
+
+    orders = replay.orders.count(units => units > 0)
+    numbers = [replay.day_count(), orders, replay.sold, replay.shortages.size, replay.units_short()]
+    var row: List<Text> = [entry.item.name]
+    for number in numbers { row.push("{number}") }
+    rows.push(row)
+  }
+
+  unicode.format_table(rows, [:left, :right, :right, :right, :right, :right])
+}
+
+fn shortages_section(entries: [Entry]) -> Text {
+  var rows: List<List<Text>> = [["Item", "Date", "Units short"]]
+  for entry in entries {
+    advice = entry.advice else continue
+    for shortage in advice.replay.shortages {
+      rows.push([entry.item.name, "{shortage.date}", "{shortage.units}"])
+    }
+  }
+
+  if rows.size == 1 { return "The replay found no shortages.\n" }
+  "Shortages in the replay\n" + unicode.format_table(rows, [:left, :left, :right])
+}
+
+fn warning_row(entry: Entry) -> List<Text>? {
+  advice =
+    entry.advice else return [entry.item.name, "no day shows its demand, so there's no advice"]
+  var problems = List<Text>()
+  if advice.days_used < reliable_days {
+    problems.push("its level rests on only {advice.days_used.with_noun("day", "days")}")
+  }
+
+  if advice.replay.day_count() == 0 { problems.push("no recent day could be replayed") }
+  if problems.is_empty() { none } else { [entry.item.name, problems.join(", and ")] }
+}

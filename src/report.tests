@@ -1,0 +1,75 @@
+import ./demand { Demand }
+import ./replay { Replay, Shortage }
+
+fn march(day: Int) -> Date { Date.of(2026, 3, day) else panic("it's a day in March") }
+
+fn item(name: Str) -> Item {
+  Item { name, lead_days: 2, pack_size: 6, risk: 5, on_hand: 3, on_order: 6 }
+}
+
+fn tea_advice() -> Advice {
+  Advice {
+    daily: Demand { model: :negative_binomial, mean: 2.5, variance: 9.0 },
+    days_used: 28,
+    level: 17,
+    order: :now(2, 12),
+    replay: Replay { sold: 29, shortages: [], orders: [6, 0, 24] },
+  }
+}
+
+fn report_on(name: Str, advice: Advice?) -> Text {
+  report([Entry { item: item(name), days_unavailable: 4, advice }], march(1), march(7))
+}
+
+test "the report has the advice, the replay and each shortage" {
+  shortages: List<Shortage> = [
+    Shortage { date: march(3), units: 4 },
+    Shortage { date: march(5), units: 11 },
+  ]
+  advice = Advice { ..tea_advice(), replay: Replay { ..tea_advice().replay, shortages } }
+  expect report_on("tea", advice) == """
+    Advice from sales up to 2026-03-07
+    Item  Model   Days used  Days out  Per day  Level  On hand  On order  Reorder
+    tea   bursty         28         4     2.50     17        3         6  now: buy 2 packs (12 units)
+
+    Replay from 2026-03-01
+    Item  Days  Orders  Sold  Days short  Units short
+    tea      3       2    29           2           15
+
+    Shortages in the replay
+    Item  Date        Units short
+    tea   2026-03-03            4
+    tea   2026-03-05           11
+
+    """
+}
+
+test "each kind of order is put in words" {
+  expect describe(:now(1, 1)) == "now: buy 1 pack (1 unit)"
+  expect describe(:in_days(3)) == "in about 3 days"
+  expect describe(:not_needed) == "not needed"
+}
+
+test "a replay without shortages says so" {
+  expect report_on("tea", tea_advice()).ends_with("\nThe replay found no shortages.\n")
+}
+
+test "an item with no advice is still listed, with a warning" {
+  text = report_on("tea", none)
+  expect text.lines()[2].words().list().join(" ") == "tea - 0 4 - - 3 6 no advice"
+  expect text.ends_with("\nWarnings\ntea  no day shows its demand, so there's no advice\n")
+}
+
+test "a short history and an empty replay are pointed out" {
+  replay = Replay { sold: 0, shortages: [], orders: [] }
+  text = report_on("tea", Advice { ..tea_advice(), days_used: 27, replay })
+  expect text.contains("Units short\n\n")
+  expect text.ends_with(
+    "tea  its level rests on only 27 days, and no recent day could be replayed\n"
+  )
+}
+
+test "a name can't add a line or send codes to the terminal" {
+  text = report_on("a\nb\u{1b}[2J", none)
+  expect text.lines().size == report_on("ab", none).lines().size and not text.contains("\u{1b}")
+}
