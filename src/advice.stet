@@ -9,7 +9,14 @@ import ./order { Order }
 import ./quantities { Stock }
 import ./replay { Replay }
 
-pub data Advice { daily: Demand, days_used: Size, level: Stock, order: Order, replay: Replay }
+pub data Advice {
+  daily: Demand,
+  days_used: Size,
+  days_sold_out: Size,  // Those of the days used whose sales were cut short by an empty shelf.
+  level: Stock,
+  order: Order,
+  replay: Replay,
+}
 
 // Returns none if no day says anything about demand. A level of zero would then be a guess, and
 // would keep a new or long-unavailable item off the shelf for good.
@@ -33,6 +40,7 @@ pub fn advise(item: Item, days: [Day], replay_from: Date) -> Advice? {
   Advice {
     daily,
     days_used: counted.size,
+    days_sold_out: counted.count(day => not day.was_available),
     level,
     order: order.next_order(level, item.on_hand, item.on_order, item.pack_size, daily.mean),
     replay: replay.replay(recent, level, item.lead_days, item.pack_size),

@@ -21,6 +21,7 @@ test "an item is fitted, given a level, ordered and replayed" {
   expect advise(tea(), days_of([1, none, 2, none, 3]), date_of(2)) == Advice {
     daily: Demand { model: :poisson, mean: 2.0, variance: 2.0 },
     days_used: 3,
+    days_sold_out: 0,
     level: 15,
     order: :now(2, 12),
     replay: Replay { sold: 5, shortages: [], orders: [6, 0] },
@@ -31,6 +32,12 @@ test "a burst beyond the level shows up in the replay, if it's recent" {
   days = days_of(List.filled_by(200, index => if index is 20 | 190 { some(30) } else { some(0) }))
   advice = advise(tea(), days, date_of(150)) else panic("there are sales")
   expect advice.replay.shortages == [Shortage { date: date_of(190), units: 30 - advice.level }]
+}
+
+test "a burst that emptied the shelf still counts as demand" {
+  burst = Day { date: date_of(3), sold: 12, was_available: false }
+  advice = advise(tea(), days_of([0, 0, 0]) + [burst], date_of(0)) else panic("there are sales")
+  expect advice.daily.mean == 3.0 and advice.days_sold_out == 1 and advice.replay.sold == 12
 }
 
 test "an item that was never available gets no advice" {

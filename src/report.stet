@@ -98,6 +98,14 @@ fn warning_row(entry: Entry) -> List<Text>? {
     problems.push("its level rests on only {advice.days_used.with_noun("day", "days")}")
   }
 
+  if advice.days_sold_out > 0 {
+    problems.push("demand may be higher, as it sold out on {advice.days_sold_out} of the days used")
+  }
+
+  if advice.level == 0 and advice.daily.mean > 0.0 {
+    problems.push("it sells, but so little that the accepted risk allows holding none")
+  }
+
   if advice.replay.day_count() == 0 { problems.push("no recent day could be replayed") }
-  if problems.is_empty() { none } else { [entry.item.name, problems.join(", and ")] }
+  if problems.is_empty() { none } else { [entry.item.name, problems.join("; ")] }
 }

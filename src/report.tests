@@ -11,6 +11,7 @@ fn tea_advice() -> Advice {
   Advice {
     daily: Demand { model: :negative_binomial, mean: 2.5, variance: 9.0 },
     days_used: 28,
+    days_sold_out: 0,
     level: 17,
     order: :now(2, 12),
     replay: Replay { sold: 29, shortages: [], orders: [6, 0, 24] },
@@ -64,9 +65,17 @@ test "a short history and an empty replay are pointed out" {
   replay = Replay { sold: 0, shortages: [], orders: [] }
   text = report_on("tea", Advice { ..tea_advice(), days_used: 27, replay })
   expect text.contains("Units short\n\n")
-  expect text.ends_with(
-    "tea  its level rests on only 27 days, and no recent day could be replayed\n"
-  )
+  expect text.ends_with("tea  its level rests on only 27 days; no recent day could be replayed\n")
+}
+
+test "sales that were cut short are pointed out" {
+  expect report_on("tea", Advice { ..tea_advice(), days_sold_out: 2 })
+    .ends_with("tea  demand may be higher, as it sold out on 2 of the days used\n")
+}
+
+test "a level of zero is pointed out if the item does sell" {
+  expect report_on("tea", Advice { ..tea_advice(), level: 0, order: :not_needed })
+    .ends_with("tea  it sells, but so little that the accepted risk allows holding none\n")
 }
 
 test "a name can't add a line or send codes to the terminal" {
