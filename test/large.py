@@ -1,0 +1,58 @@
+#!/usr/bin/env python3
+"""Runs the built program on a large shop, and on items at the limits of every number."""
+import datetime
+import itertools
+import os
+import random
+import subprocess
+
+MOST_SOLD, MOST_STOCK = 10**6, 10**12
+LAST_DATE = datetime.date(2026, 6, 30)
+rng = random.Random(1)
+
+
+def levels(shop, day_count, *options):
+    """Returns the level for each item of `shop`, which has its terms and what it sells each day."""
+    dates = [str(LAST_DATE - datetime.timedelta(age)) for age in range(day_count)]
+    with open("items.csv", "w") as items, open("sales.csv", "w") as rows:
+        print("item,lead_days,pack_size,risk_percent,on_hand,on_order", file=items)
+        print("item,date,sold,available", file=rows)
+        for number, (terms, sold) in enumerate(shop):
+            print(f"item{number}", *terms, sep=",", file=items)
+            rows.writelines(f"item{number},{date},{sold(age)},yes\n" for age, date in enumerate(dates))
+
+    command = [os.environ["PROGRAM"], "items.csv", "sales.csv", *options]
+    report = subprocess.check_output(command, text=True, timeout=120)
+    advice_rows = report.split("\n\n")[0].splitlines()[2:]
+    assert len(advice_rows) == len(shop)
+    return [int(row.replace("bell curve", "bell").split()[5]) for row in advice_rows]
+
+
+def steady(_age):
+    return rng.randint(20, 40)
+
+
+def bursts(_age):
+    return rng.randint(1, 50) if rng.random() < 0.1 else 0
+
+
+# A year of sales for 3,000 items.
+assert min(levels([((7, 12, 5, 10, 0), sold) for sold in [steady, bursts] * 1500], 364)) > 0
+
+# The longest history, replayed in full. The third pattern is barely wider than Poisson.
+patterns = [
+    lambda age: MOST_SOLD,
+    lambda age: MOST_SOLD * (age % 2),
+    lambda age: 900_000 + round(random.Random(age).gammavariate(9, 320)),
+    lambda age: MOST_SOLD if age == 0 else 0,
+    lambda age: 1 if age == 0 else 0,
+]
+terms = [
+    (999, 1, "0.0001", 0, 0),
+    (999, MOST_SOLD, "99.9999", MOST_STOCK, MOST_STOCK),
+    (0, MOST_SOLD, "0.0001", MOST_STOCK, MOST_STOCK),
+]
+shop = [(term, sold) for sold, term in itertools.product(patterns, terms)]
+found = levels(shop, 5200 * 7, "--history-weeks", "5200", "--replay-weeks", "5200")
+for strict, loose, quick in zip(found[0::3], found[1::3], found[2::3]):
+    assert strict > loose and strict >= quick > 0, found
