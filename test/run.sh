@@ -31,3 +31,8 @@ expect_text err 'no such file or folder'
 
 expect_exit 0 "$PROGRAM" --help
 expect_text out usage
+
+# The README shows just what its example prints.
+project=$(dirname "$0")/..
+expect_exit 0 "$PROGRAM" "$project/example/items.csv" "$project/example/sales.csv"
+sed -n '/^```text$/,/^```$/p' "$project/README.md" | grep -v '^```' | diff - out
