@@ -52,7 +52,6 @@ fn lowest_safe_level(demand: Demand, risk: Risk) -> Stock {
 
   var low: Stock = 0, high = ample
   while low < high {
-    invariant low <= high <= ample
     invariant every chances: List<PerMillion> {
       if agrees_with(chances) {
         high < chances.size

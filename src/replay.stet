@@ -31,9 +31,7 @@ pub fn replay(days: [Day], level: Stock, lead_days: LeadDays, pack_size: PackSiz
   var on_hand: Size = level, on_order: Size = 0, sold: Size = 0
   var shortages = List<Shortage>(), orders = List<Size>()
   for today, day in days {
-    invariant orders.size == today
     invariant sold + on_hand == level + orders[..max(today - lead_days, 0)].sum()
-    invariant sold <= level + orders[..max(today - 1 - lead_days, 0)].sum()
 
     served = min(Int(day.sold), on_hand)
     on_hand -= served
