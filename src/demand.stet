@@ -64,18 +64,20 @@ fn Demand.normal_chance_of(self, units: Size) -> F64 {
   }
 }
 
-// Sums the side that leads away from the mean, where each term is smaller than the last.
+// Sums the side that leads away from the mean, where each term is smaller than the last. The terms
+// are relative to the first, since the chances themselves can be too small for a float to shrink.
 fn Demand.poisson_chance_above(self, units: Size) -> F64 {
   is_upward = F64(units + 1) > @mean
-  var count = if is_upward { units + 1 } else { units }
-  var term = @log_chance_of(count).exp(), sum = 0.0
+  first = if is_upward { units + 1 } else { units }
+  var count = first, term = 1.0, sum = 0.0
   while term > sum * F64.epsilon() {
     sum += term
     term *= if is_upward { @mean / F64(count + 1) } else { F64(count) / @mean }
     count += if is_upward { 1 } else { -1 }
   }
 
-  if is_upward { sum } else { 1.0 - sum }
+  side = sum * @log_chance_of(first).exp()
+  if is_upward { side } else { 1.0 - side }
 }
 
 // The textbook parameters of the negative binomial, which are usually called r and p.

@@ -81,3 +81,12 @@ test "two days' demand is the sum of two independent days" {
 
   expect day.over(2).log_chance_of(total).exp().is_near(chance, 1e-12)
 }
+
+// About 38 standard deviations out, a chance is so small that scaling it by 0.999 doesn't change
+// it.
+test "Poisson's tail is quick where its terms are the smallest floats" {
+  for hundredths in 3700..3900 by 5 {
+    expect poisson(9e8).chance_above(900_000_000 + 300 * hundredths) < 1e-290
+    expect poisson(9e8).chance_above(900_000_000 - 300 * hundredths) == 1.0
+  }
+}

@@ -73,3 +73,9 @@ test "on days that it hasn't seen, a level runs out about as often as was asked"
   expect totals.count(total => total > level) <= 280
   expect totals.count(total => total > level - 1) >= 120
 }
+
+test "a search that tries a level where the tail all but vanishes still ends" {
+  daily = fitted([639_266, 935_391, 639_266])
+  lead_days = each(987, 493)
+  expect reorder_level(daily, lead_days, 0.002) >= reorder_level(daily, lead_days, 0.0021)
+}
