@@ -5,7 +5,7 @@ import ./fit
 import ./history { Day }
 import ./input { Item }
 import ./level as levels
-import ./order { Order }
+import ./order { Order, Pace }
 import ./quantities { Stock }
 import ./replay { Replay }
 
@@ -36,13 +36,14 @@ pub fn advise(item: Item, days: [Day], replay_from: Date) -> Advice? {
   counted = history.demand_days(days)
   daily = try fit.best_model(counted.map(day => day.sold))
   level = levels.reorder_level(daily, item.lead_days, item.risk)
+  pace = Pace { units: history.units_sold(counted), days: counted.size }
   recent = counted.filter(day => day.date >= replay_from)
   Advice {
     daily,
     days_used: counted.size,
     days_sold_out: counted.count(day => not day.was_available),
     level,
-    order: order.next_order(level, item.on_hand, item.on_order, item.pack_size, daily.mean),
+    order: order.next_order(level, item.on_hand, item.on_order, item.pack_size, pace),
     replay: replay.replay(recent, level, item.lead_days, item.pack_size),
   }
 }

@@ -40,6 +40,14 @@ test "a burst that emptied the shelf still counts as demand" {
   expect advice.daily.mean == 3.0 and advice.days_sold_out == 1 and advice.replay.sold == 12
 }
 
+// The 33 spare units last exactly 30 days, which leaves the stock at the level and not below it.
+test "an order isn't due a day early when the spare stock is a multiple of the average" {
+  days = days_of(List.filled_by(60, index => if index < 6 { some(2) } else { some(1) }))
+  item = Item { ..tea(), on_hand: 35 }
+  advice = advise(item, days, date_of(0)) else panic("there are sales")
+  expect advice.level == 7 and advice.order == :in_days(31)
+}
+
 test "an item that was never available gets no advice" {
   expect advise(tea(), days_of([]), date_of(0)) is none
   expect advise(tea(), days_of([none, none]), date_of(0)) is none
