@@ -1,5 +1,5 @@
 // An item's sales, and which of its days say something about demand.
-import time { Date }
+import time { Date, epoch_day }
 import ./quantities { DailyUnits }
 
 // `was_available` is false if the item couldn't be bought for any part of the day.
@@ -12,27 +12,100 @@ pub data RepeatedDay { date: Date }
 pub data MissingDay { date: Date }
 
 pub type History { records: Map<Date, Day> = Map() }
+  claim every date, record in @records { record.date == date }
 
 pub fn History.new() -> History { History {} }
 
 pub fn History.add(edit self, day: Day) {
+  // A day is recorded once, and no record is ever changed.
+  claim fails == (old @records).has(day.date)
+  claim if succeeds { @records.get(day.date) == day } else { identical(self, old self) }
+  claim every other: Date {
+    other == day.date or @records.get(other) == (old @records).get(other)
+  }
+
   if @records.has(day.date) { fail RepeatedDay { date: day.date } }
   @records[day.date] = day
+}
+
+// Says whether the dates rise, so that none comes twice.
+pub spec fn is_in_order(days: [Day]) -> Bool {
+  every later in 0..days.size {
+    every earlier in 0..later { days[earlier].date < days[later].date }
+  }
+}
+
+spec fn History.has_begun_by(self, date: Date) -> Bool {
+  any recorded, _ in @records { recorded <= date }
+}
+
+spec fn History.is_latest_before(self, record: Day, date: Date) -> Bool {
+  @records.get(record.date) == record
+    and record.date < date
+    and every other, _ in @records { other <= record.date or other >= date }
+}
+
+// Says whether a day is as it was recorded or, if it has no record, as the buyer said to take it.
+// It's only taken to be available under `:zero`, and only if the record before it says so.
+spec fn History.accounts_for(self, day: Day, gaps: Gaps) -> Bool {
+  if @records.get(day.date) is some(record) { return day == record }
+
+  gaps is not :refuse and day.sold == 0 and any _, previous in @records {
+    @is_latest_before(previous, day.date)
+      and day.was_available == (gaps is :zero and previous.was_available)
+  }
 }
 
 // Returns each day from `first` through `last`, in order, but none before the first record, when
 // the item may not have been stocked yet.
 pub fn History.days(self, first: Date, last: Date, gaps: Gaps) -> List<Day> {
-  // Each day is as it was recorded, or else is only taken to be available if the buyer said so.
   claim if succeeds {
-    every day in result {
-      @records.values().has(day) or not day.was_available or gaps is :zero
+    every day in result { @accounts_for(day, gaps) }
+  }
+
+  // No day is left out, repeated or out of order.
+  claim if succeeds {
+    every date: Date {
+      result.any(day => day.date == date) == (first <= date <= last and @has_begun_by(date))
     }
   }
 
+  claim if succeeds { is_in_order(result) }
+
+  // It's refused just when there's a gap, and the buyer hasn't said what that means.
+  claim fails
+    == (gaps is :refuse
+      and any date in first.through(last) { @has_begun_by(date) and not @records.has(date) })
+
   var latest = @records.values().filter(day => day.date < first).max_by(day => day.date)
   var days = List<Day>()
-  for date in first.through(last) {
+  dates = first.through(last)
+  for at, date in dates {
+    invariant every day in days { @accounts_for(day, gaps) }
+    invariant is_in_order(days)
+    invariant every day in days {
+      epoch_day(first) <= epoch_day(day.date) < epoch_day(first) + at
+    }
+
+    invariant if latest is some(record) {
+      @records.get(record.date) == record and epoch_day(record.date) < epoch_day(first) + at
+    }
+
+    invariant every other, _ in @records {
+      if epoch_day(other) < epoch_day(first) + at {
+        latest is some(record) and other <= record.date
+      }
+    }
+
+    invariant every day in days { @has_begun_by(day.date) }
+    invariant every done in dates[..at] {
+      if @has_begun_by(done) { days.any(day => day.date == done) }
+    }
+
+    invariant every done in dates[..at] {
+      if gaps is :refuse and @has_begun_by(done) { @records.has(done) }
+    }
+
     if @records.get(date) is some(record) {
       latest = record
       days.push(record)
