@@ -11,6 +11,8 @@ const least_bursty_ratio = 1.01
 
 // Returns the model of one day's demand, or none if there are no days to go by.
 pub fn best_model(days: [DailyUnits]) -> Demand? {
+  claim (result is none) == days.is_empty()
+
   if days.is_empty() { return none }
 
   var frequencies = Map<DailyUnits, Int>()

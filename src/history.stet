@@ -124,12 +124,26 @@ pub fn History.days(self, first: Date, last: Date, gaps: Gaps) -> List<Day> {
   days
 }
 
+// The days that count as demand, each as often as it was given and in the same order: those that
+// were available, and those that sold something and more than the available days' exact average.
+pub spec fn days_that_count(days: [Day]) -> [Day] {
+  available = days.filter(day => day.was_available)
+  days.filter(day => day.was_available or beats_average(day, available))
+}
+
+spec fn beats_average(day: Day, others: [Day]) -> Bool {
+  if others.is_empty() { return day.sold > 0 }
+  day.sold * others.size > others.sum(other => Int(other.sold))
+}
+
 // Returns the days whose sales count as demand.
 //
 // When an item runs out during a day, its sales are less than what was wanted. A low figure then
 // says nothing, but a high one is a burst that emptied the shelf, and leaving it out would hide the
 // very days that cause shortages. So such a day counts if it beat the average available day.
 pub fn demand_days(days: [Day]) -> List<Day> {
+  claim result == days_that_count(days)
+
   // A day when the item was unavailable never counts as zero demand.
   claim every day in result { days.has(day) and (day.was_available or day.sold > 0) }
 
@@ -140,6 +154,7 @@ pub fn demand_days(days: [Day]) -> List<Day> {
 
   available = days.filter(day => day.was_available)
   average = if available.is_empty() { 0 } else { units_sold(available) / available.size }
+  prove every day in days { (day.sold > average) == beats_average(day, available) }
   days.filter(day => day.was_available or day.sold > average)
 }
 

@@ -34,7 +34,7 @@ pub proof fn nothing_is_bought_twice(
 }
 
 // Says whether average sales have taken the stock below the level after this many days.
-pub spec fn is_below_after(days: Int, stock: Int, level: Int, pace: Pace) -> Bool {
+spec fn is_below_after(days: Int, stock: Int, level: Int, pace: Pace) -> Bool {
   stock * pace.days - days * pace.units < level * pace.days
 }
 
