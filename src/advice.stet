@@ -4,9 +4,10 @@ import ./demand { Demand }
 import ./fit
 import ./history { Day, days_that_count }
 import ./input { Item }
-import ./level as levels
+import ./level as levels { PerMillion }
+import ./libm { Libm }
 import ./order { Order, Pace }
-import ./quantities { Stock }
+import ./quantities { Risk, Stock }
 import ./replay { Replay }
 
 pub data Advice {
@@ -20,7 +21,7 @@ pub data Advice {
 
 // Returns none if no day says anything about demand. A level of zero would then be a guess, and
 // would keep a new or long-unavailable item off the shelf for good.
-pub fn advise(item: Item, days: [Day], replay_from: Date) -> Advice? {
+pub fn advise(item: Item, days: [Day], replay_from: Date) -> Advice? uses Libm {
   // An order is due just when the item's stock, with what's on its way, is below its level.
   claim if result is some(advice) {
     (advice.order is :now(_, _)) == (item.on_hand + item.on_order < advice.level)
@@ -64,9 +65,23 @@ pub fn advise(item: Item, days: [Day], replay_from: Date) -> Advice? {
       and outcome == advice.replay
   }
 
-  // So neither takes an empty shelf for no demand.
+  // Neither takes an empty shelf for no demand.
   claim before replay.replay(replayed, _, _, _) {
     every day in replayed { days.has(day) and (day.was_available or day.sold > 0) }
+  }
+
+  // The level is found from the model's chances over the lead time and one day more.
+  claim before levels.shortage_chance(asked, _) {
+    last fit.best_model returned some(daily) and is_total_of(asked, daily, item.lead_days + 1)
+  }
+
+  claim fit.best_model.calls.size == 1
+
+  // It meets the item's own risk, and one unit less wouldn't.
+  claim every chances: List<PerMillion> {
+    if result is some(advice) and levels.agrees_with(chances) {
+      has_level_for(item, advice, chances)
+    }
   }
 
   counted = history.demand_days(days)
@@ -82,4 +97,39 @@ pub fn advise(item: Item, days: [Day], replay_from: Date) -> Advice? {
     order: order.next_order(level, item.on_hand, item.on_order, item.pack_size, pace),
     replay: replay.replay(recent, level, item.lead_days, item.pack_size),
   }
+}
+
+spec fn is_total_of(total: Demand, daily: Demand, day_count: Int) -> Bool {
+  total.model == daily.model
+    and identical(total.mean, daily.mean * F64(day_count))
+    and identical(total.variance, daily.variance * F64(day_count))
+}
+
+spec fn search_end(item: Item, daily: Demand) -> Int {
+  day_count = F64(item.lead_days + 1)
+  levels.upper_end(daily.mean * day_count, daily.variance * day_count)
+}
+
+spec fn has_level_for(item: Item, advice: Advice, chances: [PerMillion]) -> Bool {
+  levels.is_just_safe(advice.level, chances, item.risk)
+    and advice.level == levels.bisection(chances, item.risk, 0, search_end(item, advice.daily))
+}
+
+// Asking for fewer shortages never lowers the level in an item's advice. `advise` fits its model to
+// the sales alone, so if the C library repeats its answers, both risks get one model and one table.
+pub proof fn less_risk_never_lowers_the_advised_level(
+  item: Item,
+  advice: Advice,
+  less_risk: Risk,
+  safer: Advice,
+  chances: [PerMillion],
+) {
+  require less_risk <= item.risk, identical(safer.daily, advice.daily)
+  require has_level_for(item, advice, chances)
+  require has_level_for(Item { ..item, risk: less_risk }, safer, chances)
+
+  claim safer.level >= advice.level
+
+  end = search_end(item, advice.daily)
+  levels.less_risk_never_lowers_the_level(chances, less_risk, item.risk, 0, end)
 }

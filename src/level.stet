@@ -2,7 +2,7 @@
 import ./demand { Demand }
 import ./quantities { LeadDays, Risk, Stock }
 
-type PerMillion = Int where 0 <= it <= 1_000_000
+pub type PerMillion = Int where 0 <= it <= 1_000_000
 
 // Stock is looked at once a day, after closing. If nothing is ordered tonight, the next order goes
 // out tomorrow night, so the stock has to last for one day more than a delivery takes.
@@ -12,6 +12,11 @@ pub fn reorder_level(daily: Demand, lead_days: LeadDays, risk: Risk) -> Stock {
 
 // The chance of running out with this much stock. It's rounded up, to err on the side of safety.
 fn shortage_chance(demand: Demand, stock: Stock) -> PerMillion {
+  claim last Demand.chance_above(asked, units) returned chance
+    and identical(asked, demand)
+    and units == stock
+    and (chance * 1e6).ceil().to_int(0, 1_000_000) == result
+
   (demand.chance_above(stock) * 1e6).ceil().to_int(0, 1_000_000)
     else panic("a chance is from 0 to 1")
 }
@@ -25,8 +30,28 @@ fn ample_stock(demand: Demand) -> Stock {
 
 // A claim can't call C, so the claims speak of `chances`, a table of the shortage chance for each
 // stock. This says that each chance that was worked out is the one in that table.
-spec fn agrees_with(chances: [PerMillion]) -> Bool {
+pub spec fn agrees_with(chances: [PerMillion]) -> Bool {
   every shortage_chance(_, stock) returned chance { chances.get(stock) == chance }
+}
+
+// Says whether a level meets the risk, where one unit less wouldn't.
+pub spec fn is_just_safe(level: Int, chances: [PerMillion], risk: Risk) -> Bool {
+  0 <= level < chances.size
+    and chances[level] <= risk.units
+    and (level == 0 or chances[level - 1] > risk.units)
+}
+
+// No lower level meets the risk either, so long as more stock never has a higher chance.
+pub proof fn no_lower_level_is_safe(level: Stock, chances: [PerMillion], risk: Risk) {
+  require is_just_safe(level, chances, risk)
+  require every stock in 1..chances.size { chances[stock] <= chances[stock - 1] }
+
+  claim every lower in 0..level { chances[lower] > risk.units }
+}
+
+// Where the search's first range ends. All that matters to the claims is that it ignores the risk.
+pub spec fn upper_end(mean: F64, variance: F64) -> Int {
+  (mean + 1001.0 * variance.sqrt()).ceil().to_int(0, 1_000_000_000_000) else 0
 }
 
 // Searches by bisection, from a first range that mustn't depend on the risk. Two risks then try the
@@ -37,14 +62,14 @@ fn lowest_safe_level(demand: Demand, risk: Risk) -> Stock {
 
   // The level is safe enough, and one unit less wouldn't be.
   claim every chances: List<PerMillion> {
-    if agrees_with(chances) {
-      chances[result] <= risk.units and (result == 0 or chances[result - 1] > risk.units)
-    }
+    if agrees_with(chances) { is_just_safe(result, chances, risk) }
   }
 
   // It's the level that `less_risk_never_lowers_the_level` is about.
   claim every chances: List<PerMillion> {
-    if agrees_with(chances) { result == bisection(chances, risk, 0, ample_stock(demand)) }
+    if agrees_with(chances) {
+      result == bisection(chances, risk, 0, upper_end(demand.mean, demand.variance))
+    }
   }
 
   ample = ample_stock(demand)
@@ -68,7 +93,7 @@ fn lowest_safe_level(demand: Demand, risk: Risk) -> Stock {
   low
 }
 
-spec fn bisection(chances: [PerMillion], risk: Risk, low: Int, high: Int) -> Int {
+pub spec fn bisection(chances: [PerMillion], risk: Risk, low: Int, high: Int) -> Int {
   claim if low <= high { low <= result <= high }
   decreases high - low
 
