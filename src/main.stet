@@ -4,11 +4,20 @@
 import cli
 import io
 import system
-import time { Date }
+import time { Date, epoch_day }
 import ./advice
-import ./history { Gaps }
+import ./fit
+import ./history { Gaps, History }
 import ./input { Item, Sales }
+import ./replay
 import ./report { Entry }
+
+// The rules are proved of `entry_for` and `advise`, so nothing may go round them.
+claim never uses advice.advise except [entry_for]
+claim never uses fit.best_model except [advice.advise]
+claim never uses replay.replay except [advice.advise]
+
+const first_date = Date { year: 0, month: 1, day: 1 }
 
 type Weeks = Int where 1 <= it <= 5200
 
@@ -72,6 +81,32 @@ fn warn_of_unlisted(items: [Item], sales: Sales) {
 }
 
 fn entry_for(item: Item, sales: Sales, options: Options) -> Entry {
+  // The item's own history is filled in as the buyer asked, over the weeks that they asked for.
+  claim before History.days(filled, first, last, gaps) {
+    sales.histories.get(item.name) is some(own)
+      and identical(filled, own)
+      and first == weeks_back(sales.last_date, options.history_weeks)
+      and last == sales.last_date
+      and gaps == options.gaps
+  }
+
+  // The advice is for that item and just those days, and is passed on unchanged.
+  claim before advice.advise(advised, days, replay_from) {
+    advised == item
+      and replay_from == weeks_back(sales.last_date, options.replay_weeks)
+      and last History.days returned filled
+      and days == filled
+  }
+
+  claim if succeeds {
+    result.item == item
+      and if sales.histories.has(item.name) {
+        last advice.advise returned given and identical(result.advice, given)
+      } else {
+        result.advice is none
+      }
+  }
+
   history = sales.histories.get(item.name)
     else return Entry { item, days_unavailable: 0, advice: none }
   first = weeks_back(sales.last_date, options.history_weeks)
@@ -91,5 +126,7 @@ fn entry_for(item: Item, sales: Sales, options: Options) -> Entry {
 
 // Returns the first day of the weeks that end on `last`, or the calendar's first if it's later.
 fn weeks_back(last: Date, weeks: Weeks) -> Date {
-  last.plus_days(1 - 7 * weeks) else Date { year: 0, month: 1, day: 1 }
+  claim epoch_day(result) == max(epoch_day(last) - 7 * weeks + 1, epoch_day(first_date))
+
+  last.plus_days(1 - 7 * weeks) else first_date
 }
