@@ -1,9 +1,11 @@
 #!/usr/bin/env python3
-"""Compares the built program's models, levels and orders with a plain version, on a made-up shop.
+"""Compares every cell of the built program's report with a plain version's, on made-up shops.
 
-The plain version adds up each model's chances a unit at a time. It has no continued fraction or
-bisection, and its count models use no lgamma.
+The plain version follows README.md and NOTES.md. It adds up each model's chances a unit at a time,
+with no continued fraction or bisection, and its count models use no lgamma. Its averages are exact
+fractions, and it moves stock a pack and a day at a time.
 """
+import collections
 import datetime
 import math
 import os
@@ -11,9 +13,19 @@ import random
 import re
 import statistics
 import subprocess
+from decimal import ROUND_HALF_UP, Decimal
+from fractions import Fraction
 
-DAY_COUNT = 120
+LAST_DATE = datetime.date(2026, 6, 30)
 rng = random.Random(1)
+
+Item = collections.namedtuple("Item", "name lead_days pack_size risk_percent on_hand on_order")
+Day = collections.namedtuple("Day", "date sold available")
+
+
+def dates(count):
+    """Returns this many dates, which end on the last one."""
+    return [LAST_DATE - datetime.timedelta(age) for age in reversed(range(count))]
 
 
 def chances(model, mean, variance):
@@ -30,17 +42,23 @@ def chances(model, mean, variance):
     log_chance = -mean / excess * math.log1p(excess) if excess else -mean
     while True:
         yield math.exp(log_chance)
-        log_chance += math.log((mean + units * excess) / ((units + 1) * (1 + excess)))
+        ratio = (mean + units * excess) / ((units + 1) * (1 + excess))
+        log_chance += math.log(ratio) if ratio else -math.inf
         units += 1
 
 
 def best_model(sales):
-    mean, variance = statistics.fmean(sales), float(statistics.variance(sales))
-    candidates = [("Poisson", mean, mean)]
-    if mean >= 2 * math.sqrt(max(variance, 1 / 12)):
-        candidates.append(("bell curve", mean, max(variance, 1 / 12)))
-    if variance > 1.01 * mean:
-        candidates.append(("bursty", mean, variance))
+    mean = Fraction(sum(sales), len(sales))
+    candidates = [("Poisson", float(mean), float(mean))]
+    if len(sales) < 4:
+        return candidates[0]
+
+    variance = sum((sold - mean) ** 2 for sold in sales) / (len(sales) - 1)
+    curve_variance = max(variance, Fraction(1, 12))
+    if mean**2 >= 4 * curve_variance:
+        candidates.append(("bell curve", float(mean), float(curve_variance)))
+    if variance > Fraction(101, 100) * mean:
+        candidates.append(("bursty", float(mean), float(variance)))
 
     def aicc(candidate):
         table = dict(zip(range(max(sales) + 1), chances(*candidate)))
@@ -51,18 +69,99 @@ def best_model(sales):
     return min(candidates, key=aicc)
 
 
-def expected_advice(sales, lead_days, pack_size, risk_percent, on_hand, on_order):
-    model, mean, variance = best_model(sales)
-    days, above = lead_days + 1, 1
+def reorder_level(item, model, mean, variance):
+    days, above = item.lead_days + 1, 1
     for level, chance in enumerate(chances(model, mean * days, variance * days)):
         above -= chance
-        if above <= risk_percent / 100:
-            break
+        if above <= item.risk_percent / 100:
+            return level
 
-    packs = 0
-    while on_hand + on_order + packs * pack_size < level:
+
+def history(rows, weeks, gaps):
+    """Fills in every day since the item's first row, and then keeps the last weeks."""
+    by_date, days = {row.date: row for row in rows}, []
+    for date in dates((LAST_DATE - min(by_date, default=LAST_DATE)).days + 1):
+        if date in by_date:
+            days.append(by_date[date])
+        elif days:
+            days.append(Day(date, 0, gaps == "zero" and days[-1].available))
+    return days[-7 * weeks :]
+
+
+def days_that_count(days):
+    average = statistics.mean([Fraction(day.sold) for day in days if day.available] or [0])
+    return [day for day in days if day.available or day.sold > average]
+
+
+def with_noun(count, noun):
+    return f"{count:,} {noun}{'' if count == 1 else 's'}"
+
+
+def reorder(item, level, average):
+    stock, packs, wait = item.on_hand + item.on_order, 0, 0
+    while stock + packs * item.pack_size < level:
         packs += 1
-    return model, level, packs
+    if packs:
+        return f"now: buy {with_noun(packs, 'pack')} ({with_noun(packs * item.pack_size, 'unit')})"
+    if level == 0:
+        return "not needed"
+
+    while stock >= level:
+        stock -= average
+        wait += 1
+    return f"in about {with_noun(wait, 'day')}"
+
+
+def replay(item, level, days):
+    """Returns the count of orders, the units sold, and the units short on each day that had any."""
+    shelf, due, orders, sold, shortages = level, [], 0, 0, {}
+    for today, day in enumerate(days):
+        shelf += due.count(today) * item.pack_size
+        due = [morning for morning in due if morning > today]
+        if day.sold > shelf:
+            shortages[day.date] = day.sold - shelf
+        sold += min(day.sold, shelf)
+        shelf = max(shelf - day.sold, 0)
+
+        orders += shelf + len(due) * item.pack_size < level
+        while shelf + len(due) * item.pack_size < level:
+            due.append(today + item.lead_days + 1)
+    return orders, sold, shortages
+
+
+def expected_rows(item, days, replay_from):
+    """Yields each of the item's rows in the report, with the first word of its section."""
+    counted = days_that_count(days)
+    used, out = len(counted), sum(not day.available for day in days)
+    stock = item.on_hand, item.on_order
+    if not counted:
+        yield "Advice", ["-", 0, out, "-", "-", *stock, "no advice"]
+        yield "Warnings", ["no day shows its demand, so there's no advice"]
+        return
+
+    sales = [day.sold for day in counted]
+    model, mean, variance = best_model(sales)
+    level = reorder_level(item, model, mean, variance)
+    order = reorder(item, level, Fraction(sum(sales), used))
+    per_day = Decimal(mean).quantize(Decimal("0.01"), ROUND_HALF_UP)
+    yield "Advice", [model, used, out, per_day, level, *stock, order]
+
+    recent = [day for day in counted if day.date >= replay_from]
+    orders, sold, shortages = replay(item, level, recent)
+    if recent:
+        yield "Replay", [len(recent), orders, sold, len(shortages), sum(shortages.values())]
+    for date, units in shortages.items():
+        yield "Shortages", [date, units]
+
+    sold_out = sum(not day.available for day in counted)
+    warnings = [
+        (used < 28, f"its level rests on only {with_noun(used, 'day')}"),
+        (sold_out, f"demand may be higher, as it sold out on {sold_out} of the days used"),
+        (level == 0 < mean, "it sells, but so little that the accepted risk allows holding none"),
+        (not recent, "no recent day could be replayed"),
+    ]
+    if any(applies for applies, _ in warnings):
+        yield "Warnings", ["; ".join(words for applies, words in warnings if applies)]
 
 
 def day_of_sales(kind, size):
@@ -70,35 +169,87 @@ def day_of_sales(kind, size):
         return max(0, round(rng.gauss(size, size / 8)))
     if kind == 1:
         return sum(rng.random() < size / 1000 for _ in range(200))
-    return rng.randint(1, size) if rng.random() < 0.15 else 0
+    if kind == 2:
+        return rng.randint(1, size) if rng.random() < 0.15 else 0
+    return rng.choice([0, 1, 1, 1, 2])  # The spare stock is often a multiple of this one's average.
 
 
-expected = {}
-with open("items.csv", "w") as items, open("sales.csv", "w") as rows:
-    print("item,lead_days,pack_size,risk_percent,on_hand,on_order", file=items)
-    print("item,date,sold,available", file=rows)
-    for number in range(300):
-        name, size, sales = f"item{number}", rng.randint(2, 90), []
-        for day in range(DAY_COUNT):
-            date = datetime.date(2026, 1, 1) + datetime.timedelta(day)
-            if rng.random() < 0.1:
-                print(name, date, 0, "no", sep=",", file=rows)
-            else:
-                sales.append(day_of_sales(number % 3, size))
-                print(name, date, sales[-1], "yes", sep=",", file=rows)
+def made_up_rows(kind, has_gaps):
+    size, rows = rng.randint(2, 90), []
+    day_count = rng.choice([rng.randint(0, 6), rng.randint(7, 40), 120, 120, 400])
+    out_chance = rng.choice([0, 0.1, 0.1, 0.1, 0.5, 1])
+    gap_chance = rng.choice([0, 0.2, 0.9]) if has_gaps else 0
+    for date in dates(day_count):
+        sold, available = day_of_sales(kind, size), rng.random() >= out_chance
+        if rng.random() >= gap_chance:
+            rows.append(Day(date, sold if available or rng.random() < 0.3 else 0, available))
+    return rows
 
+
+def made_up_shop(item_count, has_gaps):
+    shop = {}
+    for number in range(item_count):
         risk_percent = rng.choice([0.0001, 0.1, 2.5, 10, 45, 90])
-        stock = rng.randint(0, 40), rng.randint(0, 40)
-        terms = rng.randint(0, 21), rng.randint(1, 24), risk_percent, *stock
-        print(name, *terms, sep=",", file=items)
-        expected[name] = expected_advice(sales, *terms)
+        terms = rng.randint(0, 21), rng.randint(1, 24), risk_percent
+        item = Item(f"item{number}", *terms, rng.randint(0, 40), rng.randint(0, 40))
+        shop[item] = made_up_rows(number % 4, has_gaps)
+    return shop
 
-report = subprocess.check_output([os.environ["PROGRAM"], "items.csv", "sales.csv"], text=True)
-advice_rows = report.split("\n\n")[0].splitlines()[2:]
-assert len(advice_rows) == len(expected)
-for row in advice_rows:
-    name, model, _, _, _, level, _, _, order = re.split(r"  +", row)
-    packs = int(order.split()[2].replace(",", "")) if order.startswith("now") else 0
-    assert (model, int(level), packs) == expected[name], f"expected {expected[name]}, but got {row}"
 
-assert {model for model, _, _ in expected.values()} == {"Poisson", "bell curve", "bursty"}
+def printed_rows(shop, options):
+    """Runs the program, and returns each section's rows as lists of cells."""
+    with open("items.csv", "w") as items:
+        print(*Item._fields[1:], "item", sep=",", file=items)
+        for item in shop:
+            print(*item[1:], item.name, sep=",", file=items)
+
+    lines = [
+        f"{item.name},{row.date},{row.sold},{'yes' if row.available else 'no'}\n"
+        for item, rows in shop.items()
+        for row in rows
+    ]
+    rng.shuffle(lines)
+    with open("sales.csv", "w") as sales:
+        sales.writelines(["item,date,sold,available\n", *lines])
+
+    command = [os.environ["PROGRAM"], "items.csv", "sales.csv", *options]
+    sections = {}
+    for section in subprocess.check_output(command, text=True).split("\n\n"):
+        title, *rows = section.splitlines()
+        cells = [re.split(r"  +", row) for row in rows if not row.startswith("Item  ")]
+        sections[title.split()[0]] = cells
+    return sections
+
+
+def compare(shop, options="", history_weeks=52, replay_weeks=8, gaps=None):
+    """Checks one run of the program, and returns its report's rows as one text."""
+    expected = collections.defaultdict(list)
+    for item, rows in shop.items():
+        days = history(rows, history_weeks, gaps)
+        for section, cells in expected_rows(item, days, dates(7 * replay_weeks)[0]):
+            expected[section].append([item.name, *map(str, cells)])
+
+    printed = printed_rows(shop, options.split())
+    assert printed.keys() == expected.keys(), printed.keys()
+    for section, rows in expected.items():
+        for wanted, got in zip(rows, printed[section]):
+            assert got == wanted, f"with '{options}', expected {wanted}, but got {got}"
+        assert len(rows) == len(printed[section]), f"with '{options}', {section} has other rows"
+    return str(printed)
+
+
+gappy_shop = made_up_shop(300, has_gaps=True)
+reports = [
+    compare(made_up_shop(900, has_gaps=False)),
+    compare(gappy_shop, "--gaps zero", gaps="zero"),
+    compare(gappy_shop, "--gaps unavailable", gaps="unavailable"),
+    compare(gappy_shop, "--gaps zero --history-weeks 5 --replay-weeks 2", 5, 2, "zero"),
+]
+
+# The shops have to reach every kind of answer, or agreeing on them would show little.
+for words in [
+    *["Poisson", "bell curve", "bursty", "now: buy", "in about", "not needed", "no advice"],
+    *["only 3 days", "only 4 days", "sold out on", "holding none"],
+]:
+    assert all(words in report for report in reports), f"a report has no '{words}'"
+assert any("no recent day" in report for report in reports)
