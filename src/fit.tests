@@ -1,4 +1,5 @@
 import random
+import ./demand { Model }
 
 fn model_of(days: [DailyUnits]) -> Str { best_model(days)?.model.name else "none" }
 
@@ -65,4 +66,47 @@ test "any sales get a model under which each of them could happen" (days: List<D
   }
 
   for units in days { expect demand.log_chance_of(units).is_finite() }
+}
+
+fn is_considered(model: Model, days: [DailyUnits]) -> Bool {
+  candidates(days).any(demand => demand.model == model)
+}
+
+// Four days whose mean is `mean`, and whose variance is two thirds of the square of `swing`.
+fn swinging(mean: DailyUnits, swing: DailyUnits) -> List<DailyUnits> {
+  [mean - swing, mean, mean, mean + swing]
+}
+
+test "the bursty model is considered once the variance is more than 1% above the mean" {
+  // The variance is 60,000, which is 1.01 times 59,405.9.
+  expect is_considered(:negative_binomial, swinging(59_405, 300))
+  expect not is_considered(:negative_binomial, swinging(59_406, 300))
+}
+
+test "the bell curve is considered once the mean is twice the standard deviation" {
+  // The variance is 60,000, and twice its root is 489.9.
+  expect is_considered(:normal, swinging(490, 300))
+  expect not is_considered(:normal, swinging(489, 300))
+  expect is_considered(:normal, [1, 1, 2, 3, 3])
+}
+
+test "a long history can show that sales are only a little bursty" {
+  // The variance is 1.8% above the mean.
+  days = List.filled_by(36_400, day => if day < 4 { 2 } else if day < 304 { 1 } else { 0 })
+  expect model_of(days.map(units => DailyUnits(units))) == "negative_binomial"
+}
+
+test "four days are the fewest that can get another model than Poisson" {
+  expect model_of([0, 0, 900]) == "poisson"
+  expect model_of([0, 0, 0, 900]) == "negative_binomial"
+  expect best_model([50, 50, 50, 50]) == Demand { model: :normal, mean: 50.0, variance: 1.0 / 12.0 }
+}
+
+test "the penalty is the textbook AICc" {
+  // Ten days sold one unit each. Its chance is 1/e under the first model and 1/4 under the second.
+  ones = Map.of_pairs([(DailyUnits(1), 10)])
+  poisson = Demand { model: :poisson, mean: 1.0, variance: 1.0 }
+  geometric = Demand { model: :negative_binomial, mean: 1.0, variance: 2.0 }
+  expect penalty(poisson, ones, 10).is_near(2.0 + 20.0 + 4.0 / 8.0, 1e-9)
+  expect penalty(geometric, ones, 10).is_near(4.0 + 20.0 * F64(4).ln() + 12.0 / 7.0, 1e-9)
 }
