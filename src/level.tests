@@ -50,6 +50,31 @@ test "less risk or a slower delivery never lowers the level of a fitted model" (
   expect level >= reorder_level(daily, lead_days / 2, strict)
 }
 
+type Few = Int where 0 <= it <= 30
+
+// The proofs suppose both of these of the real tails.
+test "a fitted model's chances repeat, and never rise with more stock" (
+  first_day: Few,
+  days: List<Few>,
+  lead_days: Few,
+  risk: Risk,
+) {
+  daily = fitted(([first_day] + days).map(units => DailyUnits(units)))
+  demand = daily.over(lead_days + 1)
+  level = reorder_level(daily, lead_days, risk)
+  chances = List.filled_by(level + 1, stock => shortage_chance(demand, stock))
+  expect chances.reversed().is_sorted()
+  expect chances.find_where(chance => chance <= risk.units) == level
+  for stock, chance in reverse chances { expect shortage_chance(demand, stock) == chance }
+}
+
+test "a chance is rounded up, so a level is never a little riskier than was asked" {
+  // With no stock, the chance is 1 - 1/e, which is 63.21206%.
+  daily = Demand { model: :poisson, mean: 1.0, variance: 1.0 }
+  expect reorder_level(daily, 0, 63.212) == 1
+  expect reorder_level(daily, 0, 63.2121) == 0
+}
+
 type Seller = steady | occasional | in_bursts
 
 // None of these sellers follows one of the models exactly.

@@ -116,6 +116,29 @@ test "each way to fail has its message and exit code" with scenarios {
   })
 }
 
+// The simulated clock starts on 2027-03-01, just after 09:00 UTC.
+test "a sale may be dated tomorrow in UTC, and no later" with scenarios {
+  with_tool(() => {
+    write_file("sales", "item,date,sold,available\ntea,2027-03-02,1,yes\n")
+    expect run_command("items sales").stdout.starts_with("Advice from sales up to 2027-03-02\n")
+    write_file("sales", "item,date,sold,available\ntea,2027-03-03,1,yes\n")
+    expect run_command("items sales") == refusal(1, "sales: 2027-03-03 is in the future, on line 2")
+  })
+}
+
+test "a period is from 1 to 5,200 weeks, and all of the history can be replayed" with scenarios {
+  with_tool(() => {
+    for weeks in [1, 5200] {
+      expect tea_rows("--history-weeks {weeks} --replay-weeks {weeks}") == tea_rows("")
+    }
+
+    for options in ["--replay-weeks 0", "--history-weeks 5201"] {
+      outcome = run_command("items sales {options}")
+      expect outcome.exit_code == 2 and outcome.stderr.contains("1 to 5200")
+    }
+  })
+}
+
 // Changes one byte of a file, or cuts the file off there.
 test "damaged input gets a report or a message, and never a crash" (
   is_items: Bool,

@@ -29,6 +29,10 @@ expect_text err "there's no column with this name"
 expect_exit 2 "$PROGRAM" items.csv missing.csv
 expect_text err 'no such file or folder'
 
+# A report that couldn't be written isn't passed off as a success.
+expect_exit 3 sh -c '"$PROGRAM" items.csv sales.csv > /dev/full'
+expect_text err 'the output is incomplete'
+
 expect_exit 0 "$PROGRAM" --help
 expect_text out usage
 
