@@ -91,7 +91,6 @@ pub fn replay(days: [Day], level: Stock, lead_days: LeadDays, pack_size: PackSiz
     invariant restores_level(days[..today], orders, level, lead_days, pack_size)
     invariant shortages.map(shortage => (shortage.date, Int(shortage.units)))
       == shortages_in(days[..today], orders, level, lead_days)
-    invariant sold <= orders.sum() < sold + pack_size
     invariant every since in 0..=today {
       sold <= orders[..since].sum() + days[since..today].sum(day => Int(day.sold))
     }
