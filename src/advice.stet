@@ -33,7 +33,9 @@ pub fn advise(item: Item, days: [Day], replay_from: Date) -> Advice? uses Libm {
       and advice.level <= item.on_hand + item.on_order + units < advice.level + item.pack_size
   }
 
-  // A later order is due when the stock, at the average of the days that count, is first below it.
+  // Otherwise, unless the level is zero, it's due on the first day when the stock is below the
+  // level, at the average sales of the days that count.
+  claim if result is some(advice) { (advice.order is :not_needed) == (advice.level == 0) }
   claim if result is some(advice) and advice.order is :in_days(wait) {
     counted = days_that_count(days)
     sold = counted.sum(day => Int(day.sold))
@@ -65,7 +67,7 @@ pub fn advise(item: Item, days: [Day], replay_from: Date) -> Advice? uses Libm {
       and outcome == advice.replay
   }
 
-  // Neither takes an empty shelf for no demand.
+  // No day that's replayed takes an empty shelf for no demand.
   claim before replay.replay(replayed, _, _, _) {
     every day in replayed { days.has(day) and (day.was_available or day.sold > 0) }
   }

@@ -29,7 +29,7 @@ pub fn History.add(edit self, day: Day) {
 }
 
 // Says whether the dates rise, so that none comes twice.
-pub spec fn is_in_order(days: [Day]) -> Bool {
+spec fn is_in_order(days: [Day]) -> Bool {
   every later in 0..days.size {
     every earlier in 0..later { days[earlier].date < days[later].date }
   }
