@@ -14,16 +14,17 @@
 6. The replay hides no shortage: each unit that customers wanted is either sold or reported as short.
 
 ## Other rules
-- A day marked unavailable counts as demand only if it sold more than the average available day, as when a burst empties the shelf. It then counts as what it sold, with a warning.
+- A day marked unavailable counts as demand only if it sold more than the average available day, as when a burst empties the shelf. It then counts as what it sold, with a warning. If no day was available, each day that sold anything counts.
 - The replay skips the days that don't count as demand, so deliveries don't advance on them either.
 - The replay starts with just the level on the shelf and nothing on order. A sale that's missed is lost, and isn't made up later.
 - Stock on order is taken to arrive within the lead time.
-- "In about N days" counts from the last date in the sales file, at the item's average sales.
+- "In about N days" counts from the last date in the sales file, at the item's average sales, to the first day when the stock is below the level, and not just at it.
 - The history and the replay end on the last date in the sales file, whichever item has it. An item's history starts no earlier than its first row, so a file that leaves out zeros should have a row for the day when each item was first stocked.
 - An item with no day that counts gets no advice, and not a level of zero. The exit code is still 0.
 - With fewer than four days that count, the model is Poisson. With fewer than 28, there's a warning.
 - The bell curve is only considered if the mean is at least twice the standard deviation, and the bursty model if the variance is more than 1% above the mean.
 - A level of zero means that the item is never reordered. If it does sell, there's a warning.
+- The history and the replay are each from 1 to 5,200 weeks, and the replay is no longer than the history.
 - These are refused: an item that's listed twice, two rows for one item and day, negative sales, a date later than tomorrow in UTC, and a file with no rows.
 - Sales of items that aren't listed are ignored, with a line on standard error.
 - Headings ignore case, spaces around a cell are dropped, and other columns are ignored.

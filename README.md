@@ -62,9 +62,19 @@ The candidates are a **bell curve** for steady sellers, **Poisson** for customer
 The models take days to be independent and alike. They know nothing of weekends, seasons or trends, and don't allow for error in their own estimates.
 
 ## What's proved
-- An item that gets advice is ordered just when its stock on hand and on order is below its level, and then in the fewest whole packs that reach it. Once that order is on its way, the same level buys nothing more.
-- Of an item's days, those that are picked to count as demand include every available one, and no unavailable one with zero sales. Filling in gaps, and passing just those days to the model and the replay, are only tested.
-- The search for a level finds one that meets the risk, where one unit less doesn't, and a lower risk never makes it find a lower level. That holds for any tail that always gives the same answer to the same question, whatever its rounding errors. That the search's upper end is high enough is checked on every call. That it's given the right tail, from a model that doesn't depend on the risk, is only tested.
-- In a replay, the units sold and the units short add up to the demand, every order is whole packs, and the total sold is no more than the starting stock and the deliveries. Which days are short is only tested, against a plain model.
+The proofs start from the items and the histories as they were read, and end at each item's advice.
 
-Nothing is proved about the C code, the tails or the choice of model. They're tested against known values, plain sums, simulated shops and a separate version in Python. Reading the files and printing the report are only tested.
+- **Orders.** An item that gets advice is ordered just when its stock on hand and on order is below its level, and then in the fewest whole packs that reach it. Once that order is on its way, the same level buys nothing more. "In about N days" is the first day when average sales take the stock below the level.
+- **Gaps.** An item's history has each date of the chosen weeks once, from its first row on, and a day with a row is as it was recorded. A day with no row is refused without `--gaps`. It's only taken to be available under `--gaps zero`, and then just when the row before it says `yes`.
+- **Days that count.** These are the available days, and the unavailable ones that sold more than the average available day, so never an unavailable day with no sales. The model is given just those days, once each, and the replay just the recent ones. An item gets advice just when it has such a day.
+- **The level.** By the chances that its model gives for the lead time and one more day, an item's level meets its own risk, and one unit less doesn't. If those chances never rise with more stock, no lower level meets it either.
+- **Less risk never lowers the advised level,** given the same model and the same chances, whatever their rounding errors. The model is chosen from the sales alone, and the chances don't depend on the risk. That working them out twice gives the same answers is supposed, and only tested, since it takes calls to C.
+- **The replay** uses the advised level, and the item's lead time and pack size. Each evening it orders the fewest whole packs that restore the level, counting what's on its way. It reports a shortage just when a day's demand is more than the shelf has, with that date and the difference, so the units sold and short add up to the demand. In all, it orders what it sells and less than a pack more. It's never short if the level covers the demand of every stretch of the lead time and one more day.
+
+The proofs are about runs that finish, and don't rule out a crash. These are checked on every call: that each chance is from 0 to 1, that the tail's continued fraction stays finite, and that the search's upper end is high enough.
+
+## What's only tested
+- **The C code, the tails and the choice of model,** against known values, plain sums and simulated shops, and on each side of each threshold.
+- **That the chances never rise with more stock,** for up to about a thousand units over a delivery. Near a billion, rounding can make them rise a little, and a bursty item's level was found to be 14 units above the lowest that met its risk.
+- **Reading the files and printing the report,** with its warnings, its counts of days out and the exit codes.
+- **The whole report,** cell by cell, against a plain version in Python. Its shops have sold-out days, gaps, and short and long histories.
