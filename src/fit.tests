@@ -25,6 +25,12 @@ test "a steady seller gets the bell curve" {
   expect model_of(List.filled(30, 5)) == "normal"
 }
 
+// The odd day is more than 40 standard deviations out, where its chance is too small for a float.
+test "one odd day in five years doesn't cost a steady seller its bell curve" {
+  odd_day: DailyUnits = each(0, 12, 48)
+  expect model_of([odd_day] + List.filled(5 * 364 - 1, DailyUnits(24))) == "normal"
+}
+
 test "rare bursts get the negative binomial" {
   expect model_of(List.filled_by(90, day => if day % 30 == 7 { 12 } else { 0 }))
     == "negative_binomial"
