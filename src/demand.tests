@@ -1,3 +1,6 @@
+import math { tau }
+import ./quantities { DailyUnits }
+
 fn poisson(mean: F64) -> Demand { Demand { model: :poisson, mean, variance: mean } }
 
 fn bursty(mean: F64, variance: F64) -> Demand {
@@ -69,6 +72,27 @@ test "the bell curve's chances are the steps in its tail" (
   demand = Demand { model: :normal, mean: F64(mean) / 100.0, variance: F64(variance) / 100.0 }
   at_least = if units == 0 { 1.0 } else { demand.chance_above(units - 1) }
   expect demand.log_chance_of(units).exp().is_near(at_least - demand.chance_above(units), 1e-12)
+}
+
+// A unit's chance is the curve's average height across it, so it's between the heights at its ends.
+// Comparing logarithms shows an error in a chance that's too small for a float.
+test "the bell curve's chance of a day is between its heights there, however far out" (
+  mean: DailyUnits,
+  spread: Hundredths,
+  units: DailyUnits,
+) {
+  variance = (F64(spread) / 100.0).powi(2)
+  distance = F64((units - mean).abs())
+  highest = log_height(max(distance - 0.5, 0.0), variance)
+  lowest = log_height(distance + 0.5, variance)
+
+  // The mean and the day are both moved up by one, since zero stands for all that's below it.
+  demand = Demand { model: :normal, mean: F64(mean + 1), variance }
+  expect lowest <= demand.log_chance_of(units + 1) <= highest
+}
+
+fn log_height(distance: F64, variance: F64) -> F64 {
+  -(distance * distance / variance + (tau * variance).ln()) / 2.0
 }
 
 test "two days' demand is the sum of two independent days" {

@@ -9,6 +9,10 @@ const rounding_variance = 1.0 / 12.0
 // the negative binomial a shape so large that its lgamma terms cancel to noise.
 const least_bursty_ratio = 1.01
 
+// Any candidate gives each day some chance. One with an infinite penalty would lose unnoticed,
+// however well it fitted the other days.
+type Penalty = F64 where it.is_finite()
+
 // Returns the model of one day's demand, or none if there are no days to go by.
 pub fn best_model(days: [DailyUnits]) -> Demand? {
   claim (result is none) == days.is_empty()
@@ -45,7 +49,7 @@ fn candidates(days: [DailyUnits]) -> List<Demand> {
 }
 
 // Akaike's information criterion, corrected for small samples (AICc). Lower is better.
-fn penalty(demand: Demand, frequencies: Map<DailyUnits, Int>, day_count: Int) -> F64 {
+fn penalty(demand: Demand, frequencies: Map<DailyUnits, Int>, day_count: Int) -> Penalty {
   var log_likelihood = 0.0
   for units, count in frequencies { log_likelihood += F64(count) * demand.log_chance_of(units) }
 

@@ -74,6 +74,19 @@ test "any sales get a model under which each of them could happen" (days: List<D
   for units in days { expect demand.log_chance_of(units).is_finite() }
 }
 
+type DayCount = Int where 1 <= it < 5200 * 7
+
+test "each candidate gets a penalty, however long the history and however odd its days" (
+  usual: DailyUnits,
+  usual_count: DayCount,
+  odd_days: List<DailyUnits>,
+) {
+  days = List.filled(usual_count, usual) + odd_days
+  var frequencies = Map<DailyUnits, Int>()
+  for units in days { frequencies.increment(units) }
+  for demand in candidates(days) { expect penalty(demand, frequencies, days.size).is_finite() }
+}
+
 fn is_considered(model: Model, days: [DailyUnits]) -> Bool {
   candidates(days).any(demand => demand.model == model)
 }

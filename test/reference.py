@@ -2,7 +2,7 @@
 """Compares every cell of the built program's report with a plain version's, on made-up shops.
 
 The plain version follows README.md and NOTES.md. It adds up each model's chances a unit at a time,
-with no continued fraction or bisection, and its count models use no lgamma. Its averages are exact
+with no bisection, and its count models use no lgamma or continued fraction. Its averages are exact
 fractions, and it moves stock a pack and a day at a time.
 """
 import collections
@@ -47,6 +47,28 @@ def chances(model, mean, variance):
         units += 1
 
 
+def log_far_tail(score):
+    """Returns the logarithm of the standard bell curve's tail, by Laplace's continued fraction."""
+    fraction = score
+    for depth in range(40, 0, -1):
+        fraction = score + depth / fraction
+    return -(score**2) / 2 - math.log(math.sqrt(math.tau) * fraction)
+
+
+def log_likelihood(sales, model, mean, variance):
+    table = dict(zip(range(max(sales) + 1), chances(model, mean, variance)))
+
+    def log_chance(sold):
+        distance, deviation = abs(sold - mean), math.sqrt(variance)
+        if model == "bell curve" and distance - 0.5 > 5 * deviation:
+            near = log_far_tail((distance - 0.5) / deviation)
+            far = log_far_tail((distance + 0.5) / deviation) if sold else -math.inf
+            return near + math.log1p(-math.exp(far - near))
+        return math.log(table[sold])
+
+    return sum(log_chance(sold) for sold in sales)
+
+
 def best_model(sales):
     mean = Fraction(sum(sales), len(sales))
     candidates = [("Poisson", float(mean), float(mean))]
@@ -61,8 +83,7 @@ def best_model(sales):
         candidates.append(("bursty", float(mean), float(variance)))
 
     def aicc(candidate):
-        table = dict(zip(range(max(sales) + 1), chances(*candidate)))
-        fit = sum(math.log(table[sold]) if table[sold] > 0 else -math.inf for sold in sales)
+        fit = log_likelihood(sales, *candidate)
         k = 1 if candidate[0] == "Poisson" else 2
         return 2 * k - 2 * fit + 2 * k * (k + 1) / (len(sales) - k - 1)
 
@@ -196,6 +217,17 @@ def made_up_shop(item_count, has_gaps):
     return shop
 
 
+def standing_orders(item_count, weeks):
+    """Returns a shop whose items sell the same every day but one."""
+    shop = {}
+    for number in range(item_count):
+        usual, odd_date = rng.randint(1, 90), rng.choice(dates(7 * weeks))
+        odd = rng.choice([0, rng.randint(0, 2 * usual)])
+        item = Item(f"item{number}", rng.randint(0, 21), 1, rng.choice([1, 90]), 0, 0)
+        shop[item] = [Day(d, odd if d == odd_date else usual, True) for d in dates(7 * weeks)]
+    return shop
+
+
 def printed_rows(shop, options):
     """Runs the program, and returns each section's rows as lists of cells."""
     with open("items.csv", "w") as items:
@@ -253,3 +285,6 @@ for words in [
 ]:
     assert all(words in report for report in reports), f"a report has no '{words}'"
 assert any("no recent day" in report for report in reports)
+
+# In a long history, one day can be so far out that its chance is too small for a float.
+compare(standing_orders(40, 260), "--history-weeks 260", 260)
