@@ -1,4 +1,5 @@
 // Models of how many units customers want, and the chances that each one gives.
+import math { tau }
 import ./libm { Libm }
 
 pub table Model     | title: Str {
@@ -28,7 +29,7 @@ pub fn Demand.log_chance_of(self, units: Size) -> F64 {
   match @model {
     :poisson if @mean == 0.0 => if units == 0 { 0.0 } else { -F64.infinity() }
     :poisson => count * @mean.ln() - @mean - Libm.lgamma(count + 1.0)
-    :normal => @normal_chance_of(units).ln()
+    :normal => @normal_log_chance_of(units)
     :negative_binomial => {
       (shape, success) = @shape_and_success()
       log_ways = Libm.lgamma(count + shape) - Libm.lgamma(shape) - Libm.lgamma(count + 1.0)
@@ -48,20 +49,29 @@ pub fn Demand.chance_above(self, units: Size) -> F64 {
 
 fn standard_normal_above(score: F64) -> F64 { Libm.erfc(score / F64(2).sqrt()) / 2.0 }
 
+// Beyond about 38 standard deviations, the tail is too small for a float. From 30 on, these terms
+// of its asymptotic series (DLMF 7.12.1) give it to 11 digits.
+fn log_standard_normal_above(score: F64) -> F64 {
+  if score < 30.0 { return standard_normal_above(score).ln() }
+
+  square = score * score
+  series =
+    1.0 - 1.0 / square + 3.0 / square.powi(2) - 15.0 / square.powi(3) + 105.0 / square.powi(4)
+  (series / (score * tau.sqrt())).ln() - square / 2.0
+}
+
 fn Demand.standard_score(self, amount: F64) -> F64 { (amount - @mean) / @variance.sqrt() }
 
 // The bell curve is rounded to whole units, and all of it below zero counts as zero. That makes its
 // chances comparable with those of the count models.
-fn Demand.normal_chance_of(self, units: Size) -> F64 {
+fn Demand.normal_log_chance_of(self, units: Size) -> F64 {
   low = if units == 0 { -F64.infinity() } else { @standard_score(F64(units) - 0.5) }
   high = @standard_score(F64(units) + 0.5)
 
   // Subtract within the nearer tail, since the difference of two numbers close to 1 would be lost.
-  if low > 0.0 {
-    standard_normal_above(low) - standard_normal_above(high)
-  } else {
-    standard_normal_above(-high) - standard_normal_above(-low)
-  }
+  (near, far) = if low > 0.0 { (low, high) } else { (-high, -low) }
+  log_near = log_standard_normal_above(near)
+  log_near + (-(log_standard_normal_above(far) - log_near).expm1()).ln()
 }
 
 // Sums the side that leads away from the mean, where each term is smaller than the last. The terms

@@ -15,6 +15,13 @@ test "the bell curve's tail matches the printed tables" {
   expect demand.chance_above(80).is_near(0.977249868, 1e-9)
 }
 
+test "the bell curve's far chances match those worked out to 50 digits" {
+  demand = Demand { model: :normal, mean: 100.0, variance: 1.0 }
+  expect demand.log_chance_of(each(70, 130)).is_near(-439.42947460915032, 1e-10)
+  expect demand.log_chance_of(each(69, 131)).is_near(-469.46273732291215, 1e-10)
+  expect demand.log_chance_of(0).is_near(-4955.6441971594259, 1e-10)
+}
+
 test "Poisson's tail matches the printed tables" {
   expect poisson(2.0).chance_above(0).is_near(0.8647, 5e-5)
   expect poisson(2.0).chance_above(4).is_near(0.0527, 5e-5)
