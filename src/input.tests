@@ -20,6 +20,13 @@ test "columns are found by name, in a file as a spreadsheet saves it" {
     == [Item { name: "Oat milk", lead_days: 3, pack_size: 12, risk: 2.5, on_hand: 7, on_order: 24 }]
 }
 
+test "columns that aren't used may share a heading" {
+  expect read_items("note,Note, , ," + items_header + "a,b,c,d,tea,3,6,5,0,0")
+    == read_items(items_header + "tea,3,6,5,0,0")
+  expect sales_problem("item,unit,date,sold,unit,available\ntea,box,2026-03-01,2,kg,yes")
+    == "accepted"
+}
+
 test "an item's numbers are checked" {
   expect items_problem("tea,0,1,0.0001,0,0") == "accepted"
   expect items_problem("tea,3,0,5,0,0") == "pack_size: must be 1 to 1000000, on line 2"
