@@ -27,6 +27,46 @@ test "columns that aren't used may share a heading" {
     == "accepted"
 }
 
+// Two of these are the names of fields of `Item`, but not of its columns.
+table Unused | heading: Str {
+  note       | "note"
+  upper_note | "NOTE"
+  empty      | ""
+  space      | " "
+  item_name  | "name"
+  item_risk  | "risk"
+}
+
+// Returns the headings and the row of a file for one item, with other columns among its own.
+fn tea_among(others: [(u8, Unused)]) -> List<List<Text>> {
+  var headings: List<Text> = items_header.trim().split(',').map(heading => "{heading}")
+  var cells: List<Text> = ["tea", "3", "6", "5", "1", "2"]
+  for (position, other) in others {
+    at = Int(position) % (cells.size + 1)
+    headings.insert(at, other.heading)
+    cells.insert(at, "7")
+  }
+
+  [headings, cells]
+}
+
+fn tea() -> Item {
+  Item { name: "tea", lead_days: 3, pack_size: 6, risk: 5, on_hand: 1, on_order: 2 }
+}
+
+test "other columns change nothing, whatever their headings and places" (
+  others: List<(u8, Unused)>,
+) {
+  expect read_items(tea_among(others).map(row => row.join(",")).join("\n")) == [tea()]
+}
+
+test "a column that's used can't come twice, since either could be the right one" {
+  heading = each("item", "ON_HAND", " on_order ", "risk_percent")
+  expect read_items("{heading},{items_header}7,tea,3,6,5,1,2") fails InvalidFile {
+    message: "two columns have the same name, on line 1",
+  }
+}
+
 test "an item's numbers are checked" {
   expect items_problem("tea,0,1,0.0001,0,0") == "accepted"
   expect items_problem("tea,3,0,5,0,0") == "pack_size: must be 1 to 1000000, on line 2"
