@@ -63,8 +63,9 @@ fn invalid_line(line: Int, problem: Str) -> InvalidFile {
 // Passes each record to `handle`, with the number of its line.
 fn each_row<Row: csv.Csv + Owned>(text: Str, handle: fn(Row, Int) fails InvalidFile) {
   {
-    var reader = csv.named_reader(text, ',')
-    reader.rename_columns(name => name.trim().lower_ascii())
+    readable = tell_unused_columns_apart(text, csv.column_names<Row>())
+    var reader = csv.named_reader(readable, ',')
+    reader.rename_columns(heading => column_name(heading))
     while reader.next() {
       // A spreadsheet saves a blank row as a row of empty cells.
       if reader.row.all(cell => cell.is_blank()) { continue }
@@ -76,5 +77,26 @@ fn each_row<Row: csv.Csv + Owned>(text: Str, handle: fn(Row, Int) fails InvalidF
       csv.RecordError(problem) => InvalidFile { message: problem.text() }
       InvalidFile(problem) => problem
     }
+  }
+}
+
+fn column_name(heading: Str) -> Text { heading.trim().lower_ascii() }
+
+// The reader refuses any heading that comes twice, but that only matters for a column that's used.
+fn tell_unused_columns_apart(text: Str, used: [Text]) -> Text {
+  var header = csv.reader(text, ','), seen = Set<Text>(), changes = List<csv.Change>()
+  if not header.next() { return text }
+
+  for column, heading in header.row {
+    name = column_name(heading)
+    if seen.has(name) and not used.has(name) {
+      changes.push(:set(header.row_number, column, "{heading} (column {column + 1})"))
+    }
+
+    seen.add(name)
+  }
+
+  csv.with_changes(text, csv.Writer.for_programs(','), changes) catch csv.MissingRow(_) {
+    panic("the header was just read")
   }
 }

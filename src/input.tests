@@ -27,6 +27,12 @@ test "columns that aren't used may share a heading" {
     == "accepted"
 }
 
+test "a mistake's line is still right after a repeated heading that takes two lines" {
+  header = "\u{feff}\n\"unit\nprice\",\"unit\nprice\"," + sales_header
+  expect sales_problem(header + "1,2,tea,2026-03-01,-1,yes")
+    == "sold: must be 0 to 1000000, on line 5"
+}
+
 // Two of these are the names of fields of `Item`, but not of its columns.
 table Unused | heading: Str {
   note       | "note"
