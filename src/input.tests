@@ -73,6 +73,21 @@ test "a column that's used can't come twice, since either could be the right one
   }
 }
 
+test "spaces around a cell are dropped, even if it's quoted" {
+  heading = each("item", "\"item\" ")
+  name = each(" \"Tea, green\"", "\"Tea, green\" ", "\t\" Tea, green \"\t")
+  expect read_items(items_header.replace("item", heading) + "{name}, 3, 6, \"5\", 1, 2")
+    == [Item { ..tea(), name: "Tea, green" }]
+
+  sales = read_sales("date, {heading}, sold, available\n2026-03-01, {name}, 2, yes", march(1))
+  expect sales.histories.keys() == ["Tea, green"]
+}
+
+test "a stray quote is refused, with its line" {
+  rows = "2026-03-01, {each("\"tea", "tea\"", "\"tea\" pot")}, 2, yes\n2026-03-02, tea, 3, yes"
+  expect sales_problem("date,item,sold,available\n" + rows).ends_with("on line 2")
+}
+
 test "an item's numbers are checked" {
   expect items_problem("tea,0,1,0.0001,0,0") == "accepted"
   expect items_problem("tea,3,0,5,0,0") == "pack_size: must be 1 to 1000000, on line 2"
