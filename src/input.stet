@@ -63,7 +63,8 @@ fn invalid_line(line: Int, problem: Str) -> InvalidFile {
 // Passes each record to `handle`, with the number of its line.
 fn each_row<Row: csv.Csv + Owned>(text: Str, handle: fn(Row, Int) fails InvalidFile) {
   {
-    readable = tell_unused_columns_apart(text, csv.column_names<Row>())
+    trimmed = csv.repair(text, ',', csv.Leniency { trim_around_quotes: true })
+    readable = tell_unused_columns_apart(trimmed, csv.column_names<Row>())
     var reader = csv.named_reader(readable, ',')
     reader.rename_columns(heading => column_name(heading))
     while reader.next() {
