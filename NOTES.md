@@ -1,8 +1,12 @@
 # Notes
 
 ## Open questions about the spec
-- **Should the replay be a fair trial?** The spec replays "that level", so the replayed weeks are among those that the level was set from, and the result is a little flattering. Setting a second level from earlier weeks alone would be fairer, but wouldn't try the level that's printed.
-- **What's the chance of running out a chance of?** It's taken to be the chance, on an evening when stock is just at the reorder level, that demand outruns it before the next evening's order could arrive. It isn't a chance per year, or a share of units.
+- **What should the replay do with a day that doesn't count?** It skips it, with its sales and its deliveries, so rule 6 only covers the days that count. That can hide a shortage: at a level of 31 and two days' lead, sales of 6, 13, 9, 12 and 6 are 3 short, but if the 9 sold out and the average is 10, the replay finds none. It can also invent one, as when a four-day delivery is still on its way after 30 skipped days. Replaying each day at what it sold would mend both, but would take an empty shelf for zero demand. Replaying each day that sold anything would mend the first.
+- **Should `--gaps zero` keep an item unavailable after a `no` row?** It does, so that an empty shelf is never zero demand. But an item that sells out of 12 once a month, with no rows between, is then taken to sell 12 a day, and gets a level of 61 where 11 would do. The alternative is to require a `no` row for every day out.
+- **Should an unlisted item's row set the last date?** It does, since it shows that the shop was trading. But under `--gaps zero`, one such row that's dated six months late took another item from 10 a day to 1.41, and its level from 51 to 23. The alternatives are to go by listed items alone, or to ask for the date.
+- **Are three models of independent days enough?** An item that sells 1 a day, and 12 every 30th day, gets Poisson. With seven days' lead, 27% of stretches then outrun its level, where 5% was asked. Busy weekends do likewise. The replay shows these shortages, but the level doesn't learn from them.
+- **Should the replay be a fair trial?** The spec replays "that level", so the replayed weeks are among those that the level was set from, and the result is flattering. For simulated bursty items, fresh weeks had a fifth more units short than the replay with a year of history, and twice as many with eight weeks. Setting a second level from earlier weeks alone would be fairer, but wouldn't try the level that's printed.
+- **What's the chance of running out a chance of?** It's taken to be the chance, on an evening when stock is just at the reorder level, that demand outruns it before the next evening's order could arrive. It isn't a chance per year, or a share of units. At 5%, a steady seller that's ordered daily was short on about 12 days a year.
 - **How much should be bought?** The spec gives no costs, so it's the fewest packs that restore the level. A fast seller in small packs is then ordered most days.
 
 ## Rules that must always hold
@@ -27,4 +31,4 @@
 - The history and the replay are each from 1 to 5,200 weeks, and the replay is no longer than the history.
 - These are refused: an item that's listed twice, two rows for one item and day, negative sales, a date later than tomorrow in UTC, and a file with no rows.
 - Sales of items that aren't listed are ignored, with a line on standard error.
-- Headings ignore case, spaces around a cell are dropped, and other columns are ignored.
+- Headings ignore case, spaces and tabs around a cell are dropped even if it's quoted, and other columns are ignored even if they share a heading. A column that's used is refused if it comes twice.

@@ -51,7 +51,7 @@ The sales file has a row for each item and day, in any order:
 |-|-|
 | `--history-weeks N` | Learns from the last N weeks, 52 by default |
 | `--replay-weeks N` | Replays the last N of those, 8 by default |
-| `--gaps zero` | Takes a day with no row to have had no sales. After a `no` row, the item stays unavailable until its next row |
+| `--gaps zero` | Takes a day with no row to have had no sales. After a `no` row, the item stays unavailable until its next row, so add a `yes` row for the day when it's back |
 | `--gaps unavailable` | Takes a day with no row to be one when the item was unavailable |
 
 Without `--gaps`, a missing day is an error. The exit code is 1 for a mistake in a file, 2 for a wrong option or an unreadable file, and 3 if output was lost.
@@ -61,6 +61,8 @@ The candidates are a **bell curve** for steady sellers, **Poisson** for customer
 
 The models take days to be independent and alike. They know nothing of weekends, seasons or trends, and don't allow for error in their own estimates.
 
+The replay skips a day when the item was unavailable, unless it sold more than the average available day. That day's sales aren't replayed, and deliveries don't advance on it. So around days out, the replay can miss a shortage, or report one that a delivery would have prevented.
+
 ## What's proved
 The proofs start from the items and the histories as they were read, and end at each item's advice.
 
@@ -69,12 +71,12 @@ The proofs start from the items and the histories as they were read, and end at 
 - **Days that count.** These are the available days, and the unavailable ones that sold more than the average available day, so never an unavailable day with no sales. The model is given just those days, once each, and the replay just the recent ones. An item gets advice just when it has such a day.
 - **The level.** By the chances that its model gives for the lead time and one more day, an item's level meets its own risk, and one unit less doesn't. If those chances never rise with more stock, no lower level meets it either.
 - **Less risk never lowers the advised level,** given the same model and the same chances, whatever their rounding errors. The model is chosen from the sales alone, and the chances don't depend on the risk. That working them out twice gives the same answers is supposed, and only tested, since it takes calls to C.
-- **The replay** uses the advised level, and the item's lead time and pack size. Each evening it orders the fewest whole packs that restore the level, counting what's on its way. It reports a shortage just when a day's demand is more than the shelf has, with that date and the difference, so the units sold and short add up to the demand. In all, it orders what it sells and less than a pack more. It's never short if the level covers the demand of every stretch of the lead time and one more day.
+- **The replay** uses the advised level, and the item's lead time and pack size. What follows is true of the days that count, taken as if there were none between them. Each evening it orders the fewest whole packs that restore the level, counting what's on its way. It reports a shortage just when a day's demand is more than the shelf has, with that date and the difference, so the units sold and short add up to the demand. In all, it orders what it sells and less than a pack more. It's never short if the level covers the demand of every stretch of the lead time and one more day.
 
-The proofs are about runs that finish, and don't rule out a crash. These are checked on every call: that each chance is from 0 to 1, that the tail's continued fraction stays finite, and that the search's upper end is high enough.
+The proofs are about runs that finish, and don't rule out a crash. These are checked on every call: that each model's AICc is finite, that each chance is from 0 to 1, that the tail's continued fraction stays finite, and that the search's upper end is high enough.
 
 ## What's only tested
 - **The C code, the tails and the choice of model,** against known values, plain sums and simulated shops, and on each side of each threshold.
-- **That the chances never rise with more stock,** for up to about a thousand units over a delivery. Near a billion, rounding can make them rise a little, and a bursty item's level was found to be 14 units above the lowest that met its risk.
+- **That the chances never rise with more stock,** for up to about a thousand units over a delivery. Rounding can put a larger level slightly off. Near a million, one was found to be a unit too high. Near a billion, one was 14 units too high, and others were too low, with a chance that passed the risk by up to a hundred-thousandth of it.
 - **Reading the files and printing the report,** with its warnings, its counts of days out and the exit codes.
 - **The whole report,** cell by cell, against a plain version in Python. Its shops have sold-out days, gaps, and short and long histories.
