@@ -37,6 +37,27 @@ fn refusal(exit_code: Int, message: Str) -> CommandResult {
   CommandResult { exit_code, stderr: "reorder: {message}\n" }
 }
 
+// Returns an item's rows for the days that end on 2026-12-31. Each day is given as its `sold` and
+// `available` cells, or is empty if it has no row.
+fn rows_of(name: Str, days: [Text]) -> Text {
+  var rows = ""
+  for at, cells in days {
+    date = Date.of(2026, 12, 31)?.plus_days(at + 1 - days.size) else panic("it's a recent date")
+    if not cells.is_empty() { rows.add("{name},{date},{cells}\n") }
+  }
+
+  rows
+}
+
+fn selling(sold: [Int]) -> List<Text> { sold.map(units => "{units},yes") }
+fn times(count: Size, cells: Str) -> List<Text> { List.filled(count, "{cells}") }
+
+fn expect_report(item_rows: Str, sales_rows: Str, options: Str, expected: Str) {
+  write_file("items", "{items.lines()[0]}\n{item_rows}")
+  write_file("sales", "{sales.lines()[0]}\n{sales_rows}")
+  expect run_command("items sales {options}") == CommandResult { stdout: expected }
+}
+
 test "the whole report for a small shop" with scenarios {
   expected = """
     Advice from sales up to 2020-03-05
@@ -59,6 +80,84 @@ test "the whole report for a small shop" with scenarios {
   with_tool(() => {
     expect run_command("items sales") == CommandResult { stdout: expected }
   })
+}
+
+test "a day that sold out doesn't hide a shortage" with scenarios {
+  tea = times(23, "10,yes") + selling([6, 13]) + times(1, "9,no") + selling([12, 6])
+  expected = """
+    Advice from sales up to 2026-12-31
+    Item  Model       Days used  Days out  Per day  Level  On hand  On order  Reorder
+    Tea   bell curve         27         1     9.89     31       40         0  in about 1 day
+
+    Replay from 2026-11-06
+    Item  Days  Orders  Sold  Days short  Units short
+    Tea     28      28   273           1            4
+
+    Shortages in the replay
+    Item  Date        Units short
+    Tea   2026-12-30            4
+
+    Warnings
+    Tea  its level rests on only 27 days; the replay takes average sales for 1 day out
+
+    """
+  with_tool(() => expect_report("Tea,2,1,25,40,0", rows_of("Tea", tea), "", expected))
+}
+
+test "a delivery arrives during days out" with scenarios {
+  honey = times(20, "1,yes") + selling([6]) + times(30, "0,no") + selling([6, 1, 1, 1, 1])
+  expected = """
+    Advice from sales up to 2026-12-31
+    Item   Model    Days used  Days out  Per day  Level  On hand  On order  Reorder
+    Honey  Poisson         26        30     1.38     13        5         0  now: buy 8 packs (8 units)
+
+    Replay from 2026-11-06
+    Item   Days  Orders  Sold  Days short  Units short
+    Honey    56      56    78           0            0
+
+    The replay found no shortages.
+
+    Warnings
+    Honey  its level rests on only 26 days; the replay takes average sales for 30 days out
+
+    """
+  with_tool(() => expect_report("Honey,4,1,2,5,0", rows_of("Honey", honey), "", expected))
+}
+
+test "days out are replayed at the average, unless no recent day counts" with scenarios {
+  saffron = selling([0, 1, 0, 0])
+    + times(1, "0,no")
+    + selling([0, 1, 0, 0, 1, 0, 0, 1])
+    + times(2, "0,no")
+    + times(1, "")
+    + selling([0, 2, 0])
+    + times(2, "")
+  mace = selling([2, 1, 3, 2]) + times(1, "0,no") + times(8, "") + times(1, "0,no")
+  expected = """
+    Advice from sales up to 2026-12-31
+    Item     Model    Days used  Days out  Per day  Level  On hand  On order  Reorder
+    Saffron  Poisson         15         6     0.40      3        1         0  now: buy 1 pack (2 units)
+    Mace     Poisson          4        10     2.00      8        9         0  in about 1 day
+
+    Replay from 2026-12-25
+    Item     Days  Orders  Sold  Days short  Units short
+    Saffron     7       2     4           0            0
+
+    The replay found no shortages.
+
+    Warnings
+    Saffron  its level rests on only 15 days; the replay takes average sales for 4 days out
+    Mace     its level rests on only 4 days; no recent day could be replayed
+
+    """
+  with_tool(
+    () => expect_report(
+      "Saffron,3,2,10,1,0\nMace,1,1,5,9,0",
+      rows_of("Saffron", saffron) + rows_of("Mace", mace),
+      "--replay-weeks 1 --gaps unavailable",
+      expected,
+    )
+  )
 }
 
 test "a missing day is refused until the buyer says what it means" with scenarios {
