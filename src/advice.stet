@@ -67,6 +67,13 @@ pub fn advise(item: Item, days: [Day], replay_from: Date) -> Advice? uses Libm {
       and outcome == advice.replay
   }
 
+  // If a recent day counts, the replay skips no date, and takes no day for less than it sold.
+  claim before replay.replay(replayed, _, _, _) {
+    if days_that_count(days).any(day => day.date >= replay_from) {
+      leaves_nothing_out(replayed, days.filter(day => day.date >= replay_from))
+    }
+  }
+
   // No day that's replayed takes an empty shelf for no demand.
   claim before replay.replay(replayed, _, _, _) {
     every day in replayed { days.has(day) and (day.was_available or day.sold > 0) }
@@ -98,6 +105,12 @@ pub fn advise(item: Item, days: [Day], replay_from: Date) -> Advice? uses Libm {
     level,
     order: order.next_order(level, item.on_hand, item.on_order, item.pack_size, pace),
     replay: replay.replay(recent, level, item.lead_days, item.pack_size),
+  }
+}
+
+spec fn leaves_nothing_out(replayed: [Day], recorded: [Day]) -> Bool {
+  replayed.size == recorded.size and every at in 0..recorded.size {
+    replayed[at].date == recorded[at].date and replayed[at].sold >= recorded[at].sold
   }
 }
 

@@ -72,3 +72,20 @@ test "asking for fewer shortages never lowers the advised level" (
   changed = advise(Item { ..item, risk }, days, date_of(0))?.level else 0
   expect if risk <= item.risk { changed >= given } else { changed <= given }
 }
+
+// The last day counts, so there's always a replay.
+test "the replay is at least as short as the recorded sales alone would have been" (
+  sales: List<(u8, Bool)>,
+  lead_days: u8,
+) {
+  item = Item { ..tea(), lead_days: lead_days % 5, pack_size: 1, risk: 50 }
+  days = List.filled_by(sales.size + 1, index => {
+    (sold, was_available) = sales.get(index) else (1, true)
+    Day { date: date_of(index), sold, was_available }
+  })
+
+  advice = advise(item, days, date_of(0)) else panic("the last day counts")
+  recorded = replay.replay(days, advice.level, item.lead_days, item.pack_size)
+  expect advice.replay.units_short() >= recorded.units_short()
+  expect advice.replay.day_count() == days.size
+}
