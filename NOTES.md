@@ -3,14 +3,14 @@
 ## Rules that must always hold
 1. I'm only ever told to buy whole packs: enough to reach the reorder level, and not a pack more.
 2. Stock that's already on its way is counted, so I never buy it twice.
-3. A day when an item was unavailable never counts as zero demand.
+3. A day when an item was unavailable never counts as zero demand. In the replay, the days out that don't count are never given less than average demand in all.
 4. Asking for fewer shortages never lowers a reorder level.
 5. The reorder level is the lowest at which the chosen model's chance of running out is one that I accept.
-6. The replay hides no shortage: each unit that customers wanted is either sold or reported as short.
+6. The replay hides no shortage: it skips no date, never takes a day for less than it sold, and reports each unit as sold or short.
 
 ## Other rules
 - A day marked unavailable counts as demand only if it sold more than the average available day, as when a burst empties the shelf. It then counts as what it sold, with a warning. If no day was available, each day that sold anything counts.
-- The replay skips the days that don't count as demand, so deliveries don't advance on them either.
+- A sold-out day that counts is replayed at what it sold, even if other bursts have lifted "Per day" above that. It's in the "Days out" column, but not among the days out in the warning that the replay takes average sales.
 - The replay starts with just the level on the shelf and nothing on order. A sale that's missed is lost, and isn't made up later.
 - The risk is the chance, on an evening when stock is just at the reorder level, that demand outruns it before the next evening's order could arrive. It isn't a chance per year, or a share of units.
 - Stock on order is taken to arrive within the lead time.

@@ -18,13 +18,16 @@ Party candles  bursty             84         0     0.36      7        8         
 Replay from 2026-11-06
 Item           Days  Orders  Sold  Days short  Units short
 Milk             56      56  2285           0            0
-Olive oil        49      14    81           1            1
+Olive oil        56      16    93           1            1
 Party candles    56       2    20           1            3
 
 Shortages in the replay
 Item           Date        Units short
 Olive oil      2026-12-06            1
 Party candles  2026-11-20            3
+
+Warnings
+Olive oil  the replay takes average sales for 7 days out
 ```
 
 Reorder when the stock on hand plus the stock on order is **below** the level.
@@ -61,17 +64,22 @@ The candidates are a **bell curve** for steady sellers, **Poisson** for customer
 
 The models take days to be independent and alike. They know nothing of weekends, seasons or trends, and don't allow for error in their own estimates.
 
-The replay skips a day when the item was unavailable, unless it sold more than the average available day. That day's sales aren't replayed, and deliveries don't advance on it. So around days out, the replay can miss a shortage, or report one that a delivery would have prevented.
+A day **counts** as demand if the item was available, or if it sold out at more than the average available day. Only those days feed the model.
+
+The replay covers every date from its start, or the item's first row if that's later, and deliveries advance on all of them. A day that counts is replayed at what it sold. The others are replayed at the exact "Per day", in whole units, with a warning: the first k of them add up to k times that average, rounded up. At 0.4 a day, they are 1, 0, 1, 0, 0. An item with no recent day that counts isn't replayed.
+
+The replay tries the printed level on weeks that it was set from. That flatters it, most of all on a short history, so expect more shortages in the weeks to come.
 
 ## What's proved
 The proofs start from the items and the histories as they were read, and end at each item's advice.
 
 - **Orders.** An item that gets advice is ordered just when its stock on hand and on order is below its level, and then in the fewest whole packs that reach it. Once that order is on its way, the same level buys nothing more. "In about N days" is the first day when average sales take the stock below the level.
 - **Gaps.** An item's history has each date of the chosen weeks once, from its first row on, and a day with a row is as it was recorded. A day with no row is refused without `--gaps`. It's only taken to be available under `--gaps zero`, and then just when the row before it says `yes`.
-- **Days that count.** These are the available days, and the unavailable ones that sold more than the average available day, so never an unavailable day with no sales. The model is given just those days, once each, and the replay just the recent ones. An item gets advice just when it has such a day.
+- **Days that count.** These are the available days, and the unavailable ones that sold more than the average available day, so never an unavailable day with no sales. The model is given just those days, once each. An item gets advice just when it has such a day.
 - **The level.** By the chances that its model gives for the lead time and one more day, an item's level meets its own risk, and one unit less doesn't. If those chances never rise with more stock, no lower level meets it either.
 - **Less risk never lowers the advised level,** given the same model and the same chances, whatever their rounding errors. The model is chosen from the sales alone, and the chances don't depend on the risk. That working them out twice gives the same answers is supposed, and only tested, since it takes calls to C.
-- **The replay** uses the advised level, and the item's lead time and pack size. What follows is true of the days that count, taken as if there were none between them. Each evening it orders the fewest whole packs that restore the level, counting what's on its way. It reports a shortage just when a day's demand is more than the shelf has, with that date and the difference, so the units sold and short add up to the demand. In all, it orders what it sells and less than a pack more. It's never short if the level covers the demand of every stretch of the lead time and one more day.
+- **The days replayed.** If a recent day counts, the replay has every recent day of the history, in order, and takes none for less than it sold. Otherwise it has none. A day that counts is replayed as it was. Up to any date, the others add up to their number times the exact average of the days that count, rounded up, and so never to less than average demand.
+- **The replay** uses the advised level, and the item's lead time and pack size. Each evening it orders the fewest whole packs that restore the level, counting what's on its way. It reports a shortage just when a day's demand is more than the shelf has, with that date and the difference, so the units sold and short add up to the demand. In all, it orders what it sells and less than a pack more. It's never short if the level covers the demand of every stretch of the lead time and one more day.
 
 The proofs are about runs that finish, and don't rule out a crash. These are checked on every call: that each model's AICc is finite, that each chance is from 0 to 1, that the tail's continued fraction stays finite, and that the search's upper end is high enough.
 

@@ -14,6 +14,7 @@ pub data Advice {
   daily: Demand,
   days_used: Size,
   days_sold_out: Size,  // Those of the days used whose sales were cut short by an empty shelf.
+  days_averaged: Size,  // The days out that the replay takes at average sales.
   level: Stock,
   order: Order,
   replay: Replay,
@@ -54,11 +55,9 @@ pub fn advise(item: Item, days: [Day], replay_from: Date) -> Advice? uses Libm {
       and identical(daily, advice.daily)
   }
 
-  // The replay is of the recent ones, on the item's own terms and at the advised level.
-  claim before replay.replay(replayed, _, lead_days, pack_size) {
-    replayed == days_that_count(days).filter(day => day.date >= replay_from)
-      and lead_days == item.lead_days
-      and pack_size == item.pack_size
+  // The replay is on the item's own terms and at the advised level.
+  claim before replay.replay(_, _, lead_days, pack_size) {
+    lead_days == item.lead_days and pack_size == item.pack_size
   }
 
   claim if result is some(advice) {
@@ -70,13 +69,18 @@ pub fn advise(item: Item, days: [Day], replay_from: Date) -> Advice? uses Libm {
   // If a recent day counts, the replay skips no date, and takes no day for less than it sold.
   claim before replay.replay(replayed, _, _, _) {
     if days_that_count(days).any(day => day.date >= replay_from) {
-      leaves_nothing_out(replayed, days.filter(day => day.date >= replay_from))
+      history.leaves_nothing_out(replayed, days.filter(day => day.date >= replay_from), days)
+    } else {
+      replayed.is_empty()
     }
   }
 
-  // No day that's replayed takes an empty shelf for no demand.
+  // An empty shelf isn't taken for no demand: up to any date, the days out get average demand.
   claim before replay.replay(replayed, _, _, _) {
-    every day in replayed { days.has(day) and (day.was_available or day.sold > 0) }
+    recorded = days.filter(day => day.date >= replay_from)
+    every end in 0..=replayed.size {
+      history.averages_days_out(replayed[..end], recorded[..end], days)
+    }
   }
 
   // The level is found from the model's chances over the lead time and one day more.
@@ -97,20 +101,15 @@ pub fn advise(item: Item, days: [Day], replay_from: Date) -> Advice? uses Libm {
   daily = try fit.best_model(counted.map(day => day.sold))
   level = levels.reorder_level(daily, item.lead_days, item.risk)
   pace = Pace { units: history.units_sold(counted), days: counted.size }
-  recent = counted.filter(day => day.date >= replay_from)
+  recent = history.days_to_replay(days, replay_from)
   Advice {
     daily,
     days_used: counted.size,
     days_sold_out: counted.count(day => not day.was_available),
+    days_averaged: recent.size - counted.count(day => day.date >= replay_from),
     level,
     order: order.next_order(level, item.on_hand, item.on_order, item.pack_size, pace),
     replay: replay.replay(recent, level, item.lead_days, item.pack_size),
-  }
-}
-
-spec fn leaves_nothing_out(replayed: [Day], recorded: [Day]) -> Bool {
-  replayed.size == recorded.size and every at in 0..recorded.size {
-    replayed[at].date == recorded[at].date and replayed[at].sold >= recorded[at].sold
   }
 }
 

@@ -16,15 +16,20 @@ fn tea() -> Item {
   Item { name: "tea", lead_days: 4, pack_size: 6, risk: 5, on_hand: 3, on_order: 5 }
 }
 
+fn apart_from_replay(advice: Advice) -> Advice {
+  Advice { ..advice, days_averaged: 0, replay: Replay { sold: 0, shortages: [], orders: [] } }
+}
+
 test "an item is fitted, given a level, ordered and replayed" {
   // Five days at a Poisson mean of 2 need a level of 15, which is 7 more than the stock.
   expect advise(tea(), days_of([1, none, 2, none, 3]), date_of(2)) == Advice {
     daily: Demand { model: :poisson, mean: 2.0, variance: 2.0 },
     days_used: 3,
     days_sold_out: 0,
+    days_averaged: 1,
     level: 15,
     order: :now(2, 12),
-    replay: Replay { sold: 5, shortages: [], orders: [6, 0] },
+    replay: Replay { sold: 7, shortages: [], orders: [6, 0, 6] },
   }
 }
 
@@ -53,14 +58,16 @@ test "an item that was never available gets no advice" {
   expect advise(tea(), days_of([none, none]), date_of(0)) is none
 }
 
-test "days when the shelf was empty change nothing, wherever they fall" (
+test "days when the shelf was empty change no model, level or order, wherever they fall" (
   item: Item,
   sales: List<DailyUnits?>,
   replay_from: u8,
 ) {
   days = days_of(sales)
-  expect advise(item, days, date_of(replay_from))
-    == advise(item, days.filter(day => day.was_available), date_of(replay_from))
+  with_them = advise(item, days, date_of(replay_from))
+  without = advise(item, days.filter(day => day.was_available), date_of(replay_from))
+  expect with_them.map(advice => apart_from_replay(advice))
+    == without.map(advice => apart_from_replay(advice))
 }
 
 test "asking for fewer shortages never lowers the advised level" (

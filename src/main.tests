@@ -67,13 +67,13 @@ test "the whole report for a small shop" with scenarios {
 
     Replay from 2020-01-10
     Item  Days  Orders  Sold  Days short  Units short
-    tea      3       1     6           0            0
+    tea      5       2    10           0            0
     jam      2       1     2           0            0
 
     The replay found no shortages.
 
     Warnings
-    tea  its level rests on only 3 days
+    tea  its level rests on only 3 days; the replay takes average sales for 2 days out
     jam  its level rests on only 2 days
 
     """

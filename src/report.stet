@@ -107,5 +107,10 @@ fn warning_row(entry: Entry) -> List<Text>? {
   }
 
   if advice.replay.day_count() == 0 { problems.push("no recent day could be replayed") }
+  if advice.days_averaged > 0 {
+    days = advice.days_averaged.with_noun("day", "days")
+    problems.push("the replay takes average sales for {days} out")
+  }
+
   if problems.is_empty() { none } else { [entry.item.name, problems.join("; ")] }
 }

@@ -12,6 +12,7 @@ fn tea_advice() -> Advice {
     daily: Demand { model: :negative_binomial, mean: 2.5, variance: 9.0 },
     days_used: 28,
     days_sold_out: 0,
+    days_averaged: 0,
     level: 17,
     order: :now(2, 12),
     replay: Replay { sold: 29, shortages: [], orders: [6, 0, 24] },

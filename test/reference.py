@@ -133,6 +133,22 @@ def reorder(item, level, average):
     return f"in about {with_noun(wait, 'day')}"
 
 
+def days_to_replay(days, counted, replay_from):
+    """Returns the recent days, and how many of them are given average sales."""
+    real = {day.date for day in counted if day.date >= replay_from}
+    average = statistics.mean(Fraction(day.sold) for day in counted)
+    recent, given = [], []
+    for day in days:
+        if day.date in real:
+            recent.append(day)
+        elif real and day.date >= replay_from:
+            given.append(0)
+            while sum(given) < len(given) * average:
+                given[-1] += 1
+            recent.append(day._replace(sold=given[-1]))
+    return recent, len(given)
+
+
 def replay(item, level, days):
     """Returns the count of orders, the units sold, and the units short on each day that had any."""
     shelf, due, orders, sold, shortages = level, [], 0, 0, {}
@@ -167,7 +183,7 @@ def expected_rows(item, days, replay_from):
     per_day = Decimal(mean).quantize(Decimal("0.01"), ROUND_HALF_UP)
     yield "Advice", [model, used, out, per_day, level, *stock, order]
 
-    recent = [day for day in counted if day.date >= replay_from]
+    recent, averaged = days_to_replay(days, counted, replay_from)
     orders, sold, shortages = replay(item, level, recent)
     if recent:
         yield "Replay", [len(recent), orders, sold, len(shortages), sum(shortages.values())]
@@ -180,6 +196,7 @@ def expected_rows(item, days, replay_from):
         (sold_out, f"demand may be higher, as it sold out on {sold_out} of the days used"),
         (level == 0 < mean, "it sells, but so little that the accepted risk allows holding none"),
         (not recent, "no recent day could be replayed"),
+        (averaged, f"the replay takes average sales for {with_noun(averaged, 'day')} out"),
     ]
     if any(applies for applies, _ in warnings):
         yield "Warnings", ["; ".join(words for applies, words in warnings if applies)]
@@ -281,7 +298,7 @@ reports = [
 # The shops have to reach every kind of answer, or agreeing on them would show little.
 for words in [
     *["Poisson", "bell curve", "bursty", "now: buy", "in about", "not needed", "no advice"],
-    *["only 3 days", "only 4 days", "sold out on", "holding none"],
+    *["only 3 days", "only 4 days", "sold out on", "holding none", "for 1 day out", "days out"],
 ]:
     assert all(words in report for report in reports), f"a report has no '{words}'"
 assert any("no recent day" in report for report in reports)
