@@ -182,6 +182,26 @@ test "the history and the replay are whole weeks that end on the last date" with
   })
 }
 
+test "a history of four weeks is replayed in full, with no other option" with scenarios {
+  week = selling([20, 22, 19, 21, 18, 20, 20])
+  milk = times(7, "50,yes") + week + week + week + week
+  expected = """
+    Advice from sales up to 2026-12-31
+    Item  Model       Days used  Days out  Per day  Level  On hand  On order  Reorder
+    Milk  bell curve         28         0    20.00     63       30         0  now: buy 3 packs (36 units)
+
+    Replay from 2026-12-04
+    Item  Days  Orders  Sold  Days short  Units short
+    Milk    28      28   560           0            0
+
+    The replay found no shortages.
+
+    """
+  with_tool(
+    () => expect_report("Milk,2,12,5,30,0", rows_of("Milk", milk), "--history-weeks 4", expected)
+  )
+}
+
 test "sales on the calendar's first day have no earlier weeks" with scenarios {
   with_tool(() => {
     write_file("sales", "item,date,sold,available\ntea,0000-01-01,2,yes\n")
