@@ -202,6 +202,29 @@ test "a history of four weeks is replayed in full, with no other option" with sc
   )
 }
 
+// These are on both sides of the replay's default, and of the history's.
+type SomeWeeks = Int where 1 <= it <= 60
+
+test "only a replay that was asked for is refused as too long" (
+  history_weeks: SomeWeeks?,
+  replay_weeks: SomeWeeks?,
+) with scenarios {
+  var command = "items sales"
+  if history_weeks is some(weeks) { command.add(" --history-weeks {weeks}") }
+  if replay_weeks is some(weeks) { command.add(" --replay-weeks {weeks}") }
+  learned: Int = history_weeks else 52
+  replayed: Int = replay_weeks else min(learned, 8)
+  start = Date.of(2020, 3, 6)?.plus_days(-7 * replayed) else panic("it's a recent date")
+  with_tool(() => {
+    outcome = run_command(command)
+    if replayed > learned {
+      expect outcome == refusal(2, "--replay-weeks is more than --history-weeks (see --help)")
+    } else {
+      expect outcome.exit_code == 0 and outcome.stdout.contains("\nReplay from {start}\n")
+    }
+  })
+}
+
 test "sales on the calendar's first day have no earlier weeks" with scenarios {
   with_tool(() => {
     write_file("sales", "item,date,sold,available\ntea,0000-01-01,2,yes\n")
