@@ -22,7 +22,7 @@
 - A level of zero means that the item is never reordered. If it does sell, there's a warning.
 - Under `--gaps zero`, a warning counts the days in an item's history that had no row and were taken as out.
 - A stretch is any `lead_days` + 1 consecutive dates in the history that all count, and stretches overlap. One outruns the level if it sold more than the level. There's a warning if there are at least 28, and the share that outran it is more than 5 percentage points above the risk.
-- The history and the replay are each from 1 to 5,200 weeks, and the replay is no longer than the history.
+- The history and the replay are each from 1 to 5,200 weeks, and asking for a replay longer than the history is refused.
 - These are refused: an item that's listed twice, two rows for one item and day, negative sales, a date later than tomorrow in UTC, and a file with no rows.
 - Sales of items that aren't listed are ignored, with a line on standard error.
 - Headings ignore case, spaces and tabs around a cell are dropped even if it's quoted, and other columns are ignored even if they share a heading. A column that's used is refused if it comes twice.

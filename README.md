@@ -53,7 +53,7 @@ The sales file has a row for each item and day, in any order:
 | Option | What it does |
 |-|-|
 | `--history-weeks N` | Learns from the last N weeks, 52 by default |
-| `--replay-weeks N` | Replays the last N of those, 8 by default |
+| `--replay-weeks N` | Replays the last N of those. By default it's 8, or all of them if there are fewer |
 | `--gaps zero` | Takes a day with no row to have had no sales. After a `no` row, the item stays unavailable until its next row, so add a `yes` row for the day when it's back |
 | `--gaps unavailable` | Takes a day with no row to be one when the item was unavailable |
 

@@ -28,11 +28,19 @@ data Options {
   items: cli.File,
   sales: cli.File,
   history_weeks: Weeks = 52,  // how many weeks of sales to learn from
-  replay_weeks: Weeks = 8,    // how many of those weeks to replay
+  replay_weeks: Weeks?,       // how many of those weeks to replay, by default 8 or all if fewer
   gaps: Gaps = :refuse,       // what a day with no row in SALES means
-} where replay_weeks <= history_weeks, "--replay-weeks is more than --history-weeks"
+}
+  where (replay_weeks else history_weeks) <= history_weeks,
+    "--replay-weeks is more than --history-weeks"
 
 Options is cli.Cli { items as "ITEMS", sales as "SALES", gaps as "--gaps" }
+
+fn Options.weeks_to_replay(self) -> Weeks {
+  claim result <= @history_weeks
+
+  @replay_weeks else min(@history_weeks, 8)
+}
 
 // The ways that a run can fail. Each one holds the message for the user.
 type Failure = invalid_input(Text) | read_failed(Text) | write_failed(Text)
@@ -60,7 +68,8 @@ fn run(options: Options) {
   warn_of_unlisted(items, sales)
 
   entries = items.map(item => entry_for(item, sales, options))
-  text = report.report(entries, weeks_back(sales.last_date, options.replay_weeks), sales.last_date)
+  text =
+    report.report(entries, weeks_back(sales.last_date, options.weeks_to_replay()), sales.last_date)
   io.with_stdout(add => add(text)) catch e {
     fail Failure.write_failed("the output is incomplete: {e.text()}")
   }
@@ -93,7 +102,7 @@ fn entry_for(item: Item, sales: Sales, options: Options) -> Entry {
   // The advice is for that item and just those days, and is passed on unchanged.
   claim before advice.advise(advised, days, replay_from) {
     advised == item
-      and replay_from == weeks_back(sales.last_date, options.replay_weeks)
+      and replay_from == weeks_back(sales.last_date, options.weeks_to_replay())
       and last History.days returned filled
       and days == filled
   }
@@ -120,7 +129,7 @@ fn entry_for(item: Item, sales: Sales, options: Options) -> Entry {
   Entry {
     item,
     days_unavailable: days.count(day => not day.was_available),
-    advice: advice.advise(item, days, weeks_back(sales.last_date, options.replay_weeks)),
+    advice: advice.advise(item, days, weeks_back(sales.last_date, options.weeks_to_replay())),
   }
 }
 

@@ -252,7 +252,7 @@ test "each way to fail has its message and exit code" with scenarios {
     write_file("twice", items + "tea,1,1,1,1,1\n")
     expect run_command("twice sales") == refusal(1, "twice: tea is listed twice, on line 4")
 
-    too_long = run_command("items sales --history-weeks 4")
+    too_long = run_command("items sales --history-weeks 4 --replay-weeks 5")
     expect too_long.exit_code == 2
     expect too_long.stderr.contains("--replay-weeks is more than --history-weeks")
   })
