@@ -258,6 +258,14 @@ test "each way to fail has its message and exit code" with scenarios {
   })
 }
 
+test "a bad available cell is told to be yes or no, with its file, column and line" with scenarios {
+  with_tool(() => {
+    write_file("sales", "item,date,sold,available\ntea,2026-12-31,3,maybe\n")
+    expect run_command("items sales")
+      == refusal(1, "sales: available: must be yes or no, on line 2")
+  })
+}
+
 // The simulated clock starts on 2027-03-01, just after 09:00 UTC.
 test "a sale may be dated tomorrow in UTC, and no later" with scenarios {
   with_tool(() => {
