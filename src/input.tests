@@ -124,6 +124,27 @@ test "availability is never assumed" {
     == "available: is empty, but must be true or false, on line 2"
 }
 
+// Returns what a row's `available` cell is taken to mean, or else the message that refuses it.
+fn meaning_of(cell: Str) -> Text {
+  row = "tea,2026-03-01,0,\"{cell.replace("\"", "\"\"")}\""
+  sales = read_sales(sales_header + row, march(1)) catch e { return e.message }
+  tea = sales.histories.get("tea") else panic("it has a row")
+  if tea.days(march(1), march(1), :refuse)[0].was_available { "available" } else { "out" }
+}
+
+test "availability has several spellings, in either case" {
+  expect meaning_of(each("yes", "Y", "TRUE", "t", "On", "1", " Yes\t")) == "available"
+  expect meaning_of(each("no", "N", "FALSE", "f", "Off", "0", " No\t")) == "out"
+}
+
+test "any other available cell is refused in README.md's words" (cell: Text) {
+  expect meaning_of(cell) == match cell.trim().to_bool() {
+    some(is_available) => if is_available { "available" } else { "out" }
+    none if cell.is_blank() => "available: is empty, but must be yes or no, on line 2"
+    none => "available: must be yes or no, on line 2"
+  }
+}
+
 test "sales that can't be right are refused" {
   expect sales_problem(sales_header + "tea,2026-03-21,1,yes")
     == "2026-03-21 is in the future, on line 2"
