@@ -25,4 +25,5 @@
 - The history and the replay are each from 1 to 5,200 weeks, and asking for a replay longer than the history is refused.
 - These are refused: an item that's listed twice, two rows for one item and day, negative sales, a date later than tomorrow in UTC, and a file with no rows.
 - Sales of items that aren't listed are ignored, with a line on standard error.
+- `available` may also be y, true, t, on or 1, or n, false, f, off or 0, in either case.
 - Headings ignore case, spaces and tabs around a cell are dropped even if it's quoted, and other columns are ignored even if they share a heading. A column that's used is refused if it comes twice.

@@ -75,10 +75,17 @@ fn each_row<Row: csv.Csv + Owned>(text: Str, handle: fn(Row, Int) fails InvalidF
   } catch e {
     fail match e {
       csv.ParseError(problem) => invalid_line(problem.line, "{problem.kind.message()}")
-      csv.RecordError(problem) => InvalidFile { message: problem.text() }
+      csv.RecordError(problem) => InvalidFile { message: describe(problem) }
       InvalidFile(problem) => problem
     }
   }
+}
+
+// The library asks for a Bool as "true or false", though it takes yes and no too. A problem with a
+// hint is left alone, since the hint may quote the buyer's own headings.
+fn describe(problem: csv.RecordError) -> Text {
+  if not problem.hint.is_empty() { return problem.text() }
+  problem.text().replace("true or false", "yes or no")
 }
 
 fn column_name(heading: Str) -> Text { heading.trim().lower_ascii() }

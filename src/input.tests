@@ -120,8 +120,10 @@ test "sales are sorted into each item's history" {
 test "availability is never assumed" {
   expect sales_problem("item,date,sold,availble\ntea,2026-03-01,0,no")
     == "available: there's no column with this name (no field matches 'availble'), on line 2"
+  expect sales_problem("item,date,sold,true or false\ntea,2026-03-01,0,no")
+    .contains("(no field matches 'true or false')")
   expect sales_problem(sales_header + "tea,2026-03-01,0,")
-    == "available: is empty, but must be true or false, on line 2"
+    == "available: is empty, but must be yes or no, on line 2"
 }
 
 // Returns what a row's `available` cell is taken to mean, or else the message that refuses it.
@@ -138,9 +140,10 @@ test "availability has several spellings, in either case" {
 }
 
 test "any other available cell is refused in README.md's words" (cell: Text) {
-  expect meaning_of(cell) == match cell.trim().to_bool() {
+  word = cell.trim_chars(ascii_set(" \t"))
+  expect meaning_of(cell) == match word.to_bool() {
     some(is_available) => if is_available { "available" } else { "out" }
-    none if cell.is_blank() => "available: is empty, but must be yes or no, on line 2"
+    none if word.is_empty() => "available: is empty, but must be yes or no, on line 2"
     none => "available: must be yes or no, on line 2"
   }
 }
