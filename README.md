@@ -57,6 +57,8 @@ The sales file has a row for each item and day, in any order:
 | `--gaps zero` | Takes a day with no row to have had no sales. After a `no` row, the item stays unavailable until its next row, so add a `yes` row for the day when it's back |
 | `--gaps unavailable` | Takes a day with no row to be one when the item was unavailable |
 
+`--gaps zero` can set a level far too high, since the file can't say when an item came back. One that sells out of 12 once a month, with no rows between, is taken to be out on all the other days, and so to sell 12 a day. A warning says how many days with no row were taken as out.
+
 Without `--gaps`, a missing day is an error. The exit code is 1 for a mistake in a file, 2 for a wrong option or an unreadable file, and 3 if output was lost.
 
 ## How it decides

@@ -28,6 +28,8 @@ pub fn History.add(edit self, day: Day) {
   @records[day.date] = day
 }
 
+pub fn History.has_record(self, date: Date) -> Bool { @records.has(date) }
+
 // Says whether the dates rise, so that none comes twice.
 spec fn is_in_order(days: [Day]) -> Bool {
   every later in 0..days.size {

@@ -117,7 +117,7 @@ fn entry_for(item: Item, sales: Sales, options: Options) -> Entry {
   }
 
   history = sales.histories.get(item.name)
-    else return Entry { item, days_unavailable: 0, advice: none }
+    else return Entry { item, days_unavailable: 0, days_presumed_out: 0, advice: none }
   first = weeks_back(sales.last_date, options.history_weeks)
   days = history.days(first, sales.last_date, options.gaps) catch missing {
     fail Failure.invalid_input(
@@ -129,6 +129,9 @@ fn entry_for(item: Item, sales: Sales, options: Options) -> Entry {
   Entry {
     item,
     days_unavailable: days.count(day => not day.was_available),
+    days_presumed_out: days.count(day => {
+      options.gaps is :zero and not day.was_available and not history.has_record(day.date)
+    }),
     advice: advice.advise(item, days, weeks_back(sales.last_date, options.weeks_to_replay())),
   }
 }

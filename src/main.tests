@@ -173,6 +173,47 @@ test "a missing day is refused until the buyer says what it means" with scenario
   })
 }
 
+test "days that --gaps zero takes to be out are pointed out" with scenarios {
+  candles = times(1, "12,no") + times(29, "")
+  lanterns = times(1, "12,no") + selling([0]) + times(28, "")
+  rows = rows_of("Candles", candles + candles + candles + times(1, "12,no"))
+    + rows_of("Lanterns", lanterns + lanterns + lanterns + times(1, "12,no"))
+  expected = """
+    Advice from sales up to 2026-12-31
+    Item      Model       Days used  Days out  Per day  Level  On hand  On order  Reorder
+    Candles   bell curve          4        91    12.00     61        0         0  now: buy 11 packs (66 units)
+    Lanterns  bursty             91         4     0.53     13        0         0  now: buy 3 packs (18 units)
+
+    Replay from 2026-11-06
+    Item      Days  Orders  Sold  Days short  Units short
+    Candles     56      56   672           0            0
+    Lanterns    56       2    24           0            0
+
+    The replay found no shortages.
+
+    Warnings
+    Candles   its level rests on only 4 days; demand may be higher, as it sold out on 4 of the days used; the replay takes average sales for 54 days out; taken as out on 87 days with no row, so add a yes row if it was back sooner
+    Lanterns  demand may be higher, as it sold out on 4 of the days used
+
+    """
+  with_tool(
+    () => expect_report("Candles,4,6,5,0,0\nLanterns,4,6,5,0,0", rows, "--gaps zero", expected)
+  )
+}
+
+// Tea's `no` row is before the week, and only the last of the gaps after it is in the week.
+test "days taken as out are counted within the history, for items with advice" with scenarios {
+  tea = times(1, "0,no") + times(5, "") + selling([2]) + times(5, "")
+  jam = times(1, "0,no") + times(2, "") + times(1, "0,no")
+  with_tool(() => {
+    write_file("sales", "item,date,sold,available\n" + rows_of("tea", tea) + rows_of("jam", jam))
+    expect run_command("items sales --gaps zero --history-weeks 1").stdout.ends_with(
+      "; taken as out on 1 day with no row, so add a yes row if it was back sooner\n"
+        + "jam  no day shows its demand, so there's no advice\n"
+    )
+  })
+}
+
 test "the history and the replay are whole weeks that end on the last date" with scenarios {
   with_tool(() => {
     write_file("sales", "item,date,sold,available\ntea,2018-01-01,500,yes\ntea,2020-03-05,0,yes\n")

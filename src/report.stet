@@ -8,7 +8,12 @@ import ./order { Order }
 // Advice that rests on fewer days than this comes with a warning.
 const reliable_days = 28
 
-pub data Entry { item: Item, days_unavailable: Size, advice: Advice? }
+pub data Entry {
+  item: Item,
+  days_unavailable: Size,
+  days_presumed_out: Size,  // Those with no row, which `--gaps zero` took to be still out.
+  advice: Advice?,
+}
 
 pub fn report(entries: [Entry], replay_from: Date, last_date: Date) -> Text {
   var sections: List<Text> = [
@@ -110,6 +115,11 @@ fn warning_row(entry: Entry) -> List<Text>? {
   if advice.days_averaged > 0 {
     days = advice.days_averaged.with_noun("day", "days")
     problems.push("the replay takes average sales for {days} out")
+  }
+
+  if entry.days_presumed_out > 0 {
+    days = entry.days_presumed_out.with_noun("day", "days")
+    problems.push("taken as out on {days} with no row, so add a yes row if it was back sooner")
   }
 
   if problems.is_empty() { none } else { [entry.item.name, problems.join("; ")] }

@@ -20,7 +20,8 @@ fn tea_advice() -> Advice {
 }
 
 fn report_on(name: Str, advice: Advice?) -> Text {
-  report([Entry { item: item(name), days_unavailable: 4, advice }], march(1), march(7))
+  entry = Entry { item: item(name), days_unavailable: 4, days_presumed_out: 0, advice }
+  report([entry], march(1), march(7))
 }
 
 test "the report has the advice, the replay and each shortage" {

@@ -166,7 +166,7 @@ def replay(item, level, days):
     return orders, sold, shortages
 
 
-def expected_rows(item, days, replay_from):
+def expected_rows(item, days, replay_from, presumed_out):
     """Yields each of the item's rows in the report, with the first word of its section."""
     counted = days_that_count(days)
     used, out = len(counted), sum(not day.available for day in days)
@@ -197,6 +197,11 @@ def expected_rows(item, days, replay_from):
         (level == 0 < mean, "it sells, but so little that the accepted risk allows holding none"),
         (not recent, "no recent day could be replayed"),
         (averaged, f"the replay takes average sales for {with_noun(averaged, 'day')} out"),
+        (
+            presumed_out,
+            f"taken as out on {with_noun(presumed_out, 'day')} with no row, "
+            "so add a yes row if it was back sooner",
+        ),
     ]
     if any(applies for applies, _ in warnings):
         yield "Warnings", ["; ".join(words for applies, words in warnings if applies)]
@@ -275,7 +280,9 @@ def compare(shop, options="", history_weeks=52, replay_weeks=8, gaps=None):
     expected = collections.defaultdict(list)
     for item, rows in shop.items():
         days = history(rows, history_weeks, gaps)
-        for section, cells in expected_rows(item, days, dates(7 * replay_weeks)[0]):
+        filled_in = set(days) - set(rows) if gaps == "zero" else []
+        presumed_out = sum(not day.available for day in filled_in)
+        for section, cells in expected_rows(item, days, dates(7 * replay_weeks)[0], presumed_out):
             expected[section].append([item.name, *map(str, cells)])
 
     printed = printed_rows(shop, options.split())
@@ -302,6 +309,7 @@ for words in [
 ]:
     assert all(words in report for report in reports), f"a report has no '{words}'"
 assert any("no recent day" in report for report in reports)
+assert ["taken as out" in report for report in reports] == [False, True, False, True]
 
 # In a long history, one day can be so far out that its chance is too small for a float.
 compare(standing_orders(40, 260), "--history-weeks 260", 260)
