@@ -21,7 +21,7 @@
 - The bell curve is only considered if the mean is at least twice the standard deviation, and the bursty model if the variance is more than 1% above the mean.
 - A level of zero means that the item is never reordered. If it does sell, there's a warning.
 - Under `--gaps zero`, the warning of days taken as out counts those in the history, even if the `no` row is older. An item with no advice doesn't get it.
-- A stretch is any `lead_days` + 1 consecutive dates in the history that all count, and stretches overlap. One outruns the level if it sold more than the level. There's a warning if there are at least 28, and the share that outran it is more than 5 percentage points above the risk.
+- A stretch is any `lead_days` + 1 consecutive dates in the history that all count, and stretches overlap.
 - The history and the replay are each from 1 to 5,200 weeks, and asking for a replay longer than the history is refused.
 - These are refused: an item that's listed twice, two rows for one item and day, negative sales, a date later than tomorrow in UTC, and a file with no rows.
 - Sales of items that aren't listed are ignored, with a line on standard error.

@@ -27,7 +27,8 @@ Olive oil      2026-12-06            1
 Party candles  2026-11-20            3
 
 Warnings
-Olive oil  the replay takes average sales for 7 days out
+Olive oil      the replay takes average sales for 7 days out
+Party candles  past sales outran its level in 12 of 79 stretches
 ```
 
 Reorder when the stock on hand plus the stock on order is **below** the level.
@@ -64,7 +65,7 @@ Without `--gaps`, a missing day is an error. The exit code is 1 for a mistake in
 ## How it decides
 The candidates are a **bell curve** for steady sellers, **Poisson** for customers who come independently, and a negative binomial, shown as **bursty**. Each is given the sales' mean and, apart from Poisson, their variance, and the one with the best AICc is chosen. The level is the least stock that covers the lead time and one more day at the accepted risk.
 
-The models take days to be independent and alike. They know nothing of weekends, seasons or trends, and don't allow for error in their own estimates.
+The models take days to be independent and alike. They know nothing of weekends, seasons or trends, and don't allow for error in their own estimates. So a level can be far too low, as for an item that sells 1 a day and 12 every 30th day. There's a warning if the item's own history has at least 28 stretches of the lead time and one more day, and the share of them that sold more than the level is over 5 percentage points above the risk.
 
 A day **counts** as demand if the item was available, or if it sold out at more than the average available day. Only those days feed the model.
 

@@ -9,6 +9,7 @@ import ./libm { Libm }
 import ./order { Order, Pace }
 import ./quantities { Risk, Stock }
 import ./replay { Replay }
+import ./stretches { Stretches }
 
 pub data Advice {
   daily: Demand,
@@ -18,6 +19,7 @@ pub data Advice {
   level: Stock,
   order: Order,
   replay: Replay,
+  stretches: Stretches,
 }
 
 // Returns none if no day says anything about demand. A level of zero would then be a guess, and
@@ -110,6 +112,7 @@ pub fn advise(item: Item, days: [Day], replay_from: Date) -> Advice? uses Libm {
     level,
     order: order.next_order(level, item.on_hand, item.on_order, item.pack_size, pace),
     replay: replay.replay(recent, level, item.lead_days, item.pack_size),
+    stretches: stretches.tally(counted, item.lead_days, level),
   }
 }
 

@@ -30,6 +30,7 @@ test "an item is fitted, given a level, ordered and replayed" {
     level: 15,
     order: :now(2, 12),
     replay: Replay { sold: 7, shortages: [], orders: [6, 0, 6] },
+    stretches: Stretches { count: 0, outran: 0 },
   }
 }
 

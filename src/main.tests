@@ -214,6 +214,90 @@ test "days taken as out are counted within the history, for items with advice" w
   })
 }
 
+test "a level that the item's own history outruns is pointed out" with scenarios {
+  flour = selling(List.filled_by(120, at => if at % 30 == 29 { 12 } else { 1 }))
+  var rice = copy flour
+  rice[10] = "0,no"
+  expected = """
+    Advice from sales up to 2026-12-31
+    Item   Model    Days used  Days out  Per day  Level  On hand  On order  Reorder
+    Flour  Poisson        120         0     1.37     17       20         0  in about 3 days
+    Rice   Poisson        119         1     1.37     17       20         0  in about 3 days
+
+    Replay from 2026-11-06
+    Item   Days  Orders  Sold  Days short  Units short
+    Flour    56      56    74           2            4
+    Rice     56      56    74           2            4
+
+    Shortages in the replay
+    Item   Date        Units short
+    Flour  2026-12-01            2
+    Flour  2026-12-31            2
+    Rice   2026-12-01            2
+    Rice   2026-12-31            2
+
+    Warnings
+    Flour  past sales outran its level in 25 of 113 stretches
+    Rice   past sales outran its level in 25 of 105 stretches
+
+    """
+  rows = rows_of("Flour", flour) + rows_of("Rice", rice)
+  with_tool(() => expect_report("Flour,7,1,5,20,0\nRice,7,1,5,20,0", rows, "", expected))
+}
+
+test "an outrun level needs 28 stretches, and over 5 points more than the risk" with scenarios {
+  week = selling([0, 1, 1, 4, 1, 1, 1])
+  busy_week = selling([1, 1, 1, 4, 1, 1, 1])
+  month = week + week + week + busy_week
+  rows = rows_of("Four", month + times(12, "1,yes"))
+    + rows_of("Five", month + busy_week + times(5, "1,yes"))
+    + rows_of("Brief", month[..27])
+    + rows_of("Month", month)
+  expected = """
+    Advice from sales up to 2026-12-31
+    Item   Model    Days used  Days out  Per day  Level  On hand  On order  Reorder
+    Four   Poisson         40         0     1.23      3        0         0  now: buy 3 packs (3 units)
+    Five   Poisson         40         0     1.30      3        0         0  now: buy 3 packs (3 units)
+    Brief  Poisson         27         0     1.33      3        0         0  now: buy 3 packs (3 units)
+    Month  Poisson         28         0     1.32      3        0         0  now: buy 3 packs (3 units)
+
+    Replay from 2026-11-06
+    Item   Days  Orders  Sold  Days short  Units short
+    Four     40      37    45           4            4
+    Five     40      37    47           5            5
+    Brief    27      24    32           4            4
+    Month    28      25    33           4            4
+
+    Shortages in the replay
+    Item   Date        Units short
+    Four   2026-11-25            1
+    Four   2026-12-02            1
+    Four   2026-12-09            1
+    Four   2026-12-16            1
+    Five   2026-11-25            1
+    Five   2026-12-02            1
+    Five   2026-12-09            1
+    Five   2026-12-16            1
+    Five   2026-12-23            1
+    Brief  2026-12-08            1
+    Brief  2026-12-15            1
+    Brief  2026-12-22            1
+    Brief  2026-12-29            1
+    Month  2026-12-07            1
+    Month  2026-12-14            1
+    Month  2026-12-21            1
+    Month  2026-12-28            1
+
+    Warnings
+    Five   past sales outran its level in 5 of 40 stretches
+    Brief  its level rests on only 27 days
+    Month  past sales outran its level in 4 of 28 stretches
+
+    """
+  terms = "Four,0,1,5,0,0\nFive,0,1,5,0,0\nBrief,0,1,5,0,0\nMonth,0,1,5,0,0"
+  with_tool(() => expect_report(terms, rows, "", expected))
+}
+
 test "the history and the replay are whole weeks that end on the last date" with scenarios {
   with_tool(() => {
     write_file("sales", "item,date,sold,available\ntea,2018-01-01,500,yes\ntea,2020-03-05,0,yes\n")

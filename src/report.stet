@@ -122,5 +122,12 @@ fn warning_row(entry: Entry) -> List<Text>? {
     problems.push("taken as out on {days} with no row, so add a yes row if it was back sooner")
   }
 
+  stretches = advice.stretches
+  if stretches.outran_too_often(entry.item.risk) {
+    problems.push(
+      "past sales outran its level in {stretches.outran} of {stretches.count} stretches"
+    )
+  }
+
   if problems.is_empty() { none } else { [entry.item.name, problems.join("; ")] }
 }

@@ -1,5 +1,6 @@
 import ./demand { Demand }
 import ./replay { Replay, Shortage }
+import ./stretches { Stretches }
 
 fn march(day: Int) -> Date { Date.of(2026, 3, day) else panic("it's a day in March") }
 
@@ -16,6 +17,7 @@ fn tea_advice() -> Advice {
     level: 17,
     order: :now(2, 12),
     replay: Replay { sold: 29, shortages: [], orders: [6, 0, 24] },
+    stretches: Stretches { count: 26, outran: 1 },
   }
 }
 
@@ -78,6 +80,17 @@ test "sales that were cut short are pointed out" {
 test "a level of zero is pointed out if the item does sell" {
   expect report_on("tea", Advice { ..tea_advice(), level: 0, order: :not_needed })
     .ends_with("tea  it sells, but so little that the accepted risk allows holding none\n")
+}
+
+test "the warnings of a misleading replay or level come last, in order" {
+  stretches = Stretches { count: 30, outran: 4 }
+  advice = Advice { ..tea_advice(), days_sold_out: 1, days_averaged: 2, stretches }
+  entry = Entry { item: item("tea"), days_unavailable: 4, days_presumed_out: 3, advice }
+  expect report([entry], march(1), march(7)).ends_with(
+    "of the days used; the replay takes average sales for 2 days out; "
+      + "taken as out on 3 days with no row, so add a yes row if it was back sooner; "
+      + "past sales outran its level in 4 of 30 stretches\n"
+  )
 }
 
 test "a name can't add a line or send codes to the terminal" {

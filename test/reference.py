@@ -166,6 +166,16 @@ def replay(item, level, days):
     return orders, sold, shortages
 
 
+def stretch_sales(item, counted):
+    """Returns the units sold in each stretch."""
+    by_date, totals = {day.date: day.sold for day in counted}, []
+    for first in by_date:
+        stretch = [first + datetime.timedelta(n) for n in range(item.lead_days + 1)]
+        if all(date in by_date for date in stretch):
+            totals.append(sum(by_date[date] for date in stretch))
+    return totals
+
+
 def expected_rows(item, days, replay_from, presumed_out):
     """Yields each of the item's rows in the report, with the first word of its section."""
     counted = days_that_count(days)
@@ -191,6 +201,9 @@ def expected_rows(item, days, replay_from, presumed_out):
         yield "Shortages", [date, units]
 
     sold_out = sum(not day.available for day in counted)
+    stretches = stretch_sales(item, counted)
+    outran = sum(units > level for units in stretches)
+    most_percent = Fraction(str(item.risk_percent)) + 5
     warnings = [
         (used < 28, f"its level rests on only {with_noun(used, 'day')}"),
         (sold_out, f"demand may be higher, as it sold out on {sold_out} of the days used"),
@@ -201,6 +214,10 @@ def expected_rows(item, days, replay_from, presumed_out):
             presumed_out,
             f"taken as out on {with_noun(presumed_out, 'day')} with no row, "
             "so add a yes row if it was back sooner",
+        ),
+        (
+            len(stretches) >= 28 and Fraction(100 * outran, len(stretches)) > most_percent,
+            f"past sales outran its level in {outran} of {len(stretches)} stretches",
         ),
     ]
     if any(applies for applies, _ in warnings):
@@ -309,6 +326,7 @@ for words in [
 ]:
     assert all(words in report for report in reports), f"a report has no '{words}'"
 assert any("no recent day" in report for report in reports)
+assert any("past sales outran" in report for report in reports)
 assert ["taken as out" in report for report in reports] == [False, True, False, True]
 
 # In a long history, one day can be so far out that its chance is too small for a float.

@@ -1,0 +1,36 @@
+// Checks a level against an item's own history, which may be burstier than its model.
+import time
+import ./history { Day }
+import ./quantities { LeadDays, Percent, Risk, Stock }
+
+// Fewer stretches than this, or a share within this many points of the risk, could well be luck.
+const enough_stretches = 28
+const margin: Percent = 5
+
+// A stretch is `lead_days` + 1 consecutive dates that all count, which is how long a level has to
+// last. It outran the level if it sold more than that.
+pub data Stretches { count: Size, outran: Size }
+
+// `counted` has the days that count, in order. Stretches overlap, so any of them may end one.
+pub fn tally(counted: [Day], lead_days: LeadDays, level: Stock) -> Stretches {
+  var count: Size = 0, outran: Size = 0, sold = 0
+  for at, last in counted {
+    sold += last.sold
+    if at < lead_days { continue }
+
+    first = counted[at - lead_days]
+    if time.days_between(first.date, last.date) == lead_days {
+      count += 1
+      if sold > level { outran += 1 }
+    }
+
+    sold -= first.sold
+  }
+
+  Stretches { count, outran }
+}
+
+// The share is compared in whole chances in a million, so that one just at the margin never warns.
+pub fn Stretches.outran_too_often(self, risk: Risk) -> Bool {
+  @count >= enough_stretches and @outran * 1_000_000 > (risk.units + margin.units) * @count
+}

@@ -1,0 +1,48 @@
+type Few = Int where 0 <= it <= 12
+type ShortWait = Int where 0 <= it <= 4
+
+// None stands for a day that doesn't count.
+fn counted_days(sales: [Few?]) -> List<Day> {
+  var days = List<Day>()
+  for at, units in sales {
+    date = time.Date.of(2026, 2, 27)?.plus_days(at) else panic("it's soon after February 2026")
+    if units is some(sold) { days.push(Day { date, sold, was_available: true }) }
+  }
+
+  days
+}
+
+test "stretches overlap, and one that sells just the level doesn't outrun it" {
+  expect tally(counted_days([1, 4, 2, 3, 3]), 1, 5) == Stretches { count: 4, outran: 2 }
+}
+
+test "no stretch crosses a day that doesn't count" {
+  expect tally(counted_days([1, 9, none, 9, 1, 1]), 1, 10) == Stretches { count: 3, outran: 0 }
+}
+
+test "a history shorter than a stretch has none" {
+  expect tally(counted_days([9, 9]), each(2, 999), 0) == Stretches { count: 0, outran: 0 }
+}
+
+test "matches a plain model" (sales: List<Few?>, lead_days: ShortWait, level: Few) {
+  var expected = Stretches { count: 0, outran: 0 }
+  for at in 0..sales.size {
+    stretch = sales[at..].first_items(lead_days + 1).filter_map(units => units)
+    if stretch.size <= lead_days { continue }
+    expected.count += 1
+    if stretch.sum(units => Int(units)) > level { expected.outran += 1 }
+  }
+
+  expect tally(counted_days(sales), lead_days, level) == expected
+}
+
+test "a warning takes at least 28 stretches" {
+  expect not Stretches { count: 27, outran: 27 }.outran_too_often(5)
+  expect Stretches { count: 28, outran: 3 }.outran_too_often(5)
+}
+
+test "a warning takes more than 5 points above the risk" {
+  expect not Stretches { count: 1000, outran: 57 }.outran_too_often(0.7)
+  expect Stretches { count: 1000, outran: 57 }.outran_too_often(0.6999)
+  expect not Stretches { count: 28, outran: 28 }.outran_too_often(each(95, 99.9999))
+}
