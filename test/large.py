@@ -12,14 +12,19 @@ rng = random.Random(1)
 
 
 def levels(shop, day_count, *options):
-    """Returns the level for each item of `shop`, which has its terms and what it sells each day."""
+    """Returns the level for each item of `shop`, which has its terms and what it sells each day.
+
+    Sales of None are a day out.
+    """
     dates = [str(LAST_DATE - datetime.timedelta(age)) for age in range(day_count)]
     with open("items.csv", "w") as items, open("sales.csv", "w") as rows:
         print("item,lead_days,pack_size,risk_percent,on_hand,on_order", file=items)
         print("item,date,sold,available", file=rows)
         for number, (terms, sold) in enumerate(shop):
             print(f"item{number}", *terms, sep=",", file=items)
-            rows.writelines(f"item{number},{date},{sold(age)},yes\n" for age, date in enumerate(dates))
+            for age, date in enumerate(dates):
+                units = sold(age)
+                print(f"item{number},{date},{'0,no' if units is None else f'{units},yes'}", file=rows)
 
     command = [os.environ["PROGRAM"], "items.csv", "sales.csv", *options]
     report = subprocess.check_output(command, text=True, timeout=120)
@@ -39,13 +44,15 @@ def bursts(_age):
 # A year of sales for 3,000 items.
 assert min(levels([((7, 12, 5, 10, 0), sold) for sold in [steady, bursts] * 1500], 364)) > 0
 
-# The longest history, replayed in full. The third pattern is barely wider than Poisson.
+# The longest history, replayed in full. The third pattern is barely wider than Poisson, and the
+# last is nearly all days out.
 patterns = [
     lambda age: MOST_SOLD,
     lambda age: MOST_SOLD * (age % 2),
     lambda age: 900_000 + round(random.Random(age).gammavariate(9, 320)),
     lambda age: MOST_SOLD if age == 0 else 0,
     lambda age: 1 if age == 0 else 0,
+    lambda age: MOST_SOLD - age if age < 3 or age == 5200 * 7 - 1 else None,
 ]
 terms = [
     (999, 1, "0.0001", 0, 0),
