@@ -89,5 +89,5 @@ The proofs are about runs that finish, and don't rule out a crash. These are che
 ## What's only tested
 - **The C code, the tails and the choice of model,** against known values, plain sums and simulated shops, and on each side of each threshold.
 - **That the chances never rise with more stock,** for up to about a thousand units over a delivery. Rounding can put a larger level slightly off. Near a million, one was found to be a unit too high. Near a billion, one was 14 units too high, and others were too low, with a chance that passed the risk by up to a hundred-thousandth of it.
-- **Reading the files and printing the report,** with its warnings, its counts of days out and the exit codes.
+- **Reading the files and printing the report,** with its warnings, its counts of days out and of stretches, the replay's default length and the exit codes.
 - **The whole report,** cell by cell, against a plain version in Python. Its shops have sold-out days, gaps, and short and long histories.

@@ -38,6 +38,7 @@ Options is cli.Cli { items as "ITEMS", sales as "SALES", gaps as "--gaps" }
 
 fn Options.weeks_to_replay(self) -> Weeks {
   claim result <= @history_weeks
+  claim if @replay_weeks is some(asked) { result == asked }
 
   @replay_weeks else min(@history_weeks, 8)
 }
