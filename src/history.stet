@@ -238,23 +238,15 @@ pub fn days_to_replay(days: [Day], first: Date) -> List<Day> {
     invariant replayed.sum(done => Int(done.sold)) == real_sales(recent[..at], days) + given
     invariant every end in 0..=at { averages_days_out(replayed[..end], recent[..end], days) }
 
-    spec earlier = replayed
     if day.counts(usual) {
       replayed.push(day)
     } else {
       days_out += 1
       due = (days_out * units).ceil_div(counted.size)
-      prove due - given >= usual
+      prove due - given >= usual  // So the day gets no less than it sold.
       replayed.push(Day { ..day, sold: due - given })
       given = due
     }
-
-    prove days_out == recent[..at + 1].count(done => not counts_among(done, days))
-    prove given == average_demand(days_out, days_that_count(days))
-    prove replayed.sum(done => Int(done.sold)) == real_sales(recent[..at + 1], days) + given
-    prove averages_days_out(replayed, recent[..at + 1], days)
-    prove every end in 0..=at { replayed[..end] == earlier[..end] }
-    prove every end in 0..=at { averages_days_out(replayed[..end], recent[..end], days) }
   }
 
   replayed
