@@ -7,23 +7,29 @@
 4. Asking for fewer shortages never lowers a reorder level.
 5. The reorder level is the lowest at which the chosen model's chance of running out is one that I accept.
 6. The replay hides no shortage: it skips no date, never takes a day for less than it sold, and reports each unit as sold or short.
+7. No order is advised or replayed for an evening when its supplier takes none.
+8. "Orders tonight" has just what the advice says to buy now, once each, under the right supplier.
+9. A supplier with all seven days leaves its items' advice, replay and warnings as they are without `--suppliers`.
+10. A supplier's minimum never adds, drops or delays a pack, tonight or in the replay.
 
 ## Other rules
 - A day marked unavailable counts as demand only if it sold more than the average available day, as when a burst empties the shelf. It then counts as what it sold, with a warning. If no day was available, each day that sold anything counts.
 - A sold-out day that counts is replayed at what it sold, even if other bursts have lifted "Per day" above that. It's in the "Days out" column, but not among the days out in the warning that the replay takes average sales.
 - The replay starts with just the level on the shelf and nothing on order. A sale that's missed is lost, and isn't made up later.
-- The risk is the chance, on an evening when stock is just at the reorder level, that demand outruns it before the next evening's order could arrive. It isn't a chance per year, or a share of units.
+- The risk is the chance, on an order evening when stock is just at the reorder level, that demand outruns it before the next order could arrive. That's for the supplier's longest wait, so it's less before a shorter one. It isn't a chance per year, or a share of units.
 - Stock on order is taken to arrive within the lead time.
-- "In about N days" counts from the last date in the sales file, at the item's average sales, to the first day when the stock is below the level, and not just at it.
+- "In about N days" counts from the last date in the sales file, at the item's average sales, to the first order evening when the stock is below the level, and not just at it.
+- Only an item that's `due` is warned that it may run out before an order could arrive. That goes by its exact average, and not by the rounded "Per day".
 - The history and the replay end on the last date in the sales file, whichever item has it, listed or not. An item's history starts no earlier than its first row, so a file that leaves out zeros should have a row for the day when each item was first stocked.
 - An item with no day that counts gets no advice, and not a level of zero. The exit code is still 0.
 - With fewer than four days that count, the model is Poisson. With fewer than 28, there's a warning.
 - The bell curve is only considered if the mean is at least twice the standard deviation, and the bursty model if the variance is more than 1% above the mean.
 - A level of zero means that the item is never reordered. If it does sell, there's a warning.
 - Under `--gaps zero`, the warning of days taken as out counts those in the history, even if the `no` row is older. An item with no advice doesn't get it.
-- A stretch is any `lead_days` + 1 consecutive dates in the history that all count, and stretches overlap.
+- A stretch is any `lead_days` + the wait consecutive dates in the history that all count, whatever weekday it starts on, and stretches overlap.
 - The history and the replay are each from 1 to 5,200 weeks, and asking for a replay longer than the history is refused.
-- These are refused: an item that's listed twice, two rows for one item and day, negative sales, a date later than tomorrow in UTC, and a file with no rows.
+- These are refused: an item or a supplier that's listed twice, two rows for one item and day, negative sales, a date later than tomorrow in UTC, and a file with no rows.
 - Sales of items that aren't listed are ignored, with a line on standard error.
+- The days in `order_days` may have several spaces between them, but nothing else, not even a tab.
 - `available` may also be y, true, t, on or 1, or n, false, f, off or 0, in either case.
 - Headings ignore case, spaces and tabs around a cell are dropped even if it's quoted, and other columns are ignored even if they share a heading. A column that's used is refused if it comes twice.
