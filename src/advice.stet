@@ -39,11 +39,11 @@ pub fn advise(item: Item, days: [Day], replay_from: Date) -> Advice? uses Libm {
   // Otherwise, unless the level is zero, it's due on the first day when the stock is below the
   // level, at the average sales of the days that count.
   claim if result is some(advice) { (advice.order is :not_needed) == (advice.level == 0) }
-  claim if result is some(advice) and advice.order is :in_days(wait) {
+  claim if result is some(advice) and advice.order is :in_days(later) {
     counted = days_that_count(days)
     sold = counted.sum(day => Int(day.sold))
     spare = item.on_hand + item.on_order - advice.level
-    (wait - 1) * sold <= spare * counted.size < wait * sold
+    (later - 1) * sold <= spare * counted.size < later * sold
   }
 
   // There's advice just when a day counts.
@@ -85,9 +85,10 @@ pub fn advise(item: Item, days: [Day], replay_from: Date) -> Advice? uses Libm {
     }
   }
 
-  // The level is found from the model's chances over the lead time and one day more.
+  // The level is found from the model's chances over the lead time and the supplier's wait.
   claim before levels.shortage_chance(asked, _) {
-    last fit.best_model returned some(daily) and is_total_of(asked, daily, item.lead_days + 1)
+    last fit.best_model returned some(daily)
+      and is_total_of(asked, daily, item.lead_days + item.order_days.wait())
   }
 
   claim fit.best_model.calls.size == 1
@@ -101,7 +102,8 @@ pub fn advise(item: Item, days: [Day], replay_from: Date) -> Advice? uses Libm {
 
   counted = history.demand_days(days)
   daily = try fit.best_model(counted.map(day => day.sold))
-  level = levels.reorder_level(daily, item.lead_days, item.risk)
+  wait = item.order_days.wait()
+  level = levels.reorder_level(daily, item.lead_days, wait, item.risk)
   pace = Pace { units: history.units_sold(counted), days: counted.size }
   recent = history.days_to_replay(days, replay_from)
   Advice {
@@ -112,7 +114,7 @@ pub fn advise(item: Item, days: [Day], replay_from: Date) -> Advice? uses Libm {
     level,
     order: order.next_order(level, item.on_hand, item.on_order, item.pack_size, pace),
     replay: replay.replay(recent, level, item.lead_days, item.pack_size),
-    stretches: stretches.tally(counted, item.lead_days, level),
+    stretches: stretches.tally(counted, item.lead_days, wait, level),
   }
 }
 
@@ -123,7 +125,7 @@ spec fn is_total_of(total: Demand, daily: Demand, day_count: Int) -> Bool {
 }
 
 spec fn search_end(item: Item, daily: Demand) -> Int {
-  day_count = F64(item.lead_days + 1)
+  day_count = F64(item.lead_days + item.order_days.wait())
   levels.upper_end(daily.mean * day_count, daily.variance * day_count)
 }
 

@@ -1,5 +1,6 @@
 import ./quantities { DailyUnits, Risk }
 import ./replay { Shortage }
+import ./schedule { OrderDays }
 
 fn date_of(index: Int) -> Date {
   Date.of(2026, 3, 1)?.plus_days(index) else panic("it's soon after March 2026")
@@ -32,6 +33,12 @@ test "an item is fitted, given a level, ordered and replayed" {
     replay: Replay { sold: 7, shortages: [], orders: [6, 0, 6] },
     stretches: Stretches { count: 0, outran: 0 },
   }
+}
+
+test "the level and the stretches cover the supplier's wait" {
+  item = Item { ..tea(), lead_days: 1, order_days: OrderDays { weekdays: [:mon, :thu] } }
+  advice = advise(item, days_of([1, 2, 3, 0, 4, 2]), date_of(0)) else panic("there are sales")
+  expect advice.level == 15 and advice.stretches == Stretches { count: 2, outran: 0 }
 }
 
 test "a burst beyond the level shows up in the replay, if it's recent" {

@@ -3,6 +3,7 @@ import csv
 import time { Date }
 import ./history { Day, History }
 import ./quantities { DailyUnits, LeadDays, PackSize, Risk, Stock }
+import ./schedule { OrderDays, every_day }
 
 pub type Name = Text where not it.is_empty(), "can't be blank"
 
@@ -13,9 +14,13 @@ pub data Item {
   risk: Risk,
   on_hand: Stock,
   on_order: Stock,
+  order_days: OrderDays = every_day,
 }
 
-Item is csv.Csv { name as "item", risk as "risk_percent" }
+Item is csv.Csv {
+  name as "item", risk as "risk_percent"
+  skip order_days
+}
 
 // `available` has no default, so that a misspelled heading can't turn empty shelves into no demand.
 data SalesRow { item: Name, date: Date, sold: DailyUnits, available: Bool }

@@ -33,7 +33,7 @@ test "a mistake's line is still right after a repeated heading that takes two li
     == "sold: must be 0 to 1000000, on line 5"
 }
 
-// Two of these are the names of fields of `Item`, but not of its columns.
+// Three of these are the names of fields of `Item`, but not of its columns.
 table Unused | heading: Str {
   note       | "note"
   upper_note | "NOTE"
@@ -41,6 +41,7 @@ table Unused | heading: Str {
   space      | " "
   item_name  | "name"
   item_risk  | "risk"
+  order_days | "order_days"
 }
 
 // Returns the headings and the row of a file for one item, with other columns among its own.

@@ -1,13 +1,14 @@
 // Sets the reorder level: the least stock that keeps the chance of running out acceptable.
 import ./demand { Demand }
 import ./quantities { LeadDays, Risk, Stock }
+import ./schedule { Wait }
 
 pub type PerMillion = Int where 0 <= it <= 1_000_000
 
-// Stock is looked at once a day, after closing. If nothing is ordered tonight, the next order goes
-// out tomorrow night, so the stock has to last for one day more than a delivery takes.
-pub fn reorder_level(daily: Demand, lead_days: LeadDays, risk: Risk) -> Stock {
-  lowest_safe_level(daily.over(lead_days + 1), risk)
+// Stock is looked at after closing, on each order evening. If nothing is ordered then, the stock
+// has to last for the wait until the next one, and then for as long as a delivery takes.
+pub fn reorder_level(daily: Demand, lead_days: LeadDays, wait: Wait, risk: Risk) -> Stock {
+  lowest_safe_level(daily.over(lead_days + wait), risk)
 }
 
 // The chance of running out with this much stock. It's rounded up, to err on the side of safety.

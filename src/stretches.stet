@@ -2,24 +2,26 @@
 import time
 import ./history { Day }
 import ./quantities { LeadDays, Percent, Risk, Stock }
+import ./schedule { Wait }
 
 // Fewer stretches than this, or a share within this many points of the risk, could well be luck.
 const enough_stretches = 28
 const margin: Percent = 5
 
-// A stretch is `lead_days` + 1 consecutive dates that all count, which is how long a level has to
-// last. It outran the level if it sold more than that.
+// A stretch is `lead_days` + `wait` consecutive dates that all count, which is how long a level has
+// to last. It outran the level if it sold more than that.
 pub data Stretches { count: Size, outran: Size }
 
 // `counted` has the days that count, in order. Stretches overlap, so any of them may end one.
-pub fn tally(counted: [Day], lead_days: LeadDays, level: Stock) -> Stretches {
+pub fn tally(counted: [Day], lead_days: LeadDays, wait: Wait, level: Stock) -> Stretches {
+  first_to_last = lead_days + wait - 1
   var count: Size = 0, outran: Size = 0, sold = 0
   for at, last in counted {
     sold += last.sold
-    if at < lead_days { continue }
+    if at < first_to_last { continue }
 
-    first = counted[at - lead_days]
-    if time.days_between(first.date, last.date) == lead_days {
+    first = counted[at - first_to_last]
+    if time.days_between(first.date, last.date) == first_to_last {
       count += 1
       if sold > level { outran += 1 }
     }

@@ -13,27 +13,31 @@ fn counted_days(sales: [Few?]) -> List<Day> {
 }
 
 test "stretches overlap, and one that sells just the level doesn't outrun it" {
-  expect tally(counted_days([1, 4, 2, 3, 3]), 1, 5) == Stretches { count: 4, outran: 2 }
+  expect tally(counted_days([1, 4, 2, 3, 3]), 1, 1, 5) == Stretches { count: 4, outran: 2 }
+}
+
+test "a stretch is as long as the lead time and the wait" {
+  expect tally(counted_days([1, 4, 2, 3, 3]), 1, 3, 10) == Stretches { count: 2, outran: 1 }
 }
 
 test "no stretch crosses a day that doesn't count" {
-  expect tally(counted_days([1, 9, none, 9, 1, 1]), 1, 10) == Stretches { count: 3, outran: 0 }
+  expect tally(counted_days([1, 9, none, 9, 1, 1]), 1, 1, 10) == Stretches { count: 3, outran: 0 }
 }
 
 test "a history shorter than a stretch has none" {
-  expect tally(counted_days([9, 9]), each(2, 999), 0) == Stretches { count: 0, outran: 0 }
+  expect tally(counted_days([9, 9]), each(2, 999), 1, 0) == Stretches { count: 0, outran: 0 }
 }
 
-test "matches a plain model" (sales: List<Few?>, lead_days: ShortWait, level: Few) {
+test "matches a plain model" (sales: List<Few?>, lead_days: ShortWait, wait: Wait, level: Few) {
   var expected = Stretches { count: 0, outran: 0 }
   for at in 0..sales.size {
-    stretch = sales[at..].first_items(lead_days + 1).filter_map(units => units)
-    if stretch.size <= lead_days { continue }
+    stretch = sales[at..].first_items(lead_days + wait).filter_map(units => units)
+    if stretch.size < lead_days + wait { continue }
     expected.count += 1
     if stretch.sum(units => Int(units)) > level { expected.outran += 1 }
   }
 
-  expect tally(counted_days(sales), lead_days, level) == expected
+  expect tally(counted_days(sales), lead_days, wait, level) == expected
 }
 
 test "a warning takes at least 28 stretches" {
