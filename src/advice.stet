@@ -9,6 +9,7 @@ import ./libm { Libm }
 import ./order { Order, Pace }
 import ./quantities { Risk, Stock }
 import ./replay { Replay }
+import ./schedule { weekday_of }
 import ./stretches { Stretches }
 
 pub data Advice {
@@ -24,26 +25,46 @@ pub data Advice {
 
 // Returns none if no day says anything about demand. A level of zero would then be a guess, and
 // would keep a new or long-unavailable item off the shelf for good.
-pub fn advise(item: Item, days: [Day], replay_from: Date) -> Advice? uses Libm {
-  // An order is due just when the item's stock, with what's on its way, is below its level.
+pub fn advise(item: Item, days: [Day], replay_from: Date, tonight: Date) -> Advice? uses Libm {
+  spec stock = item.on_hand + item.on_order
+  spec weekday = weekday_of(tonight)
+
+  // An order is due just when the item's stock, with what's on its way, is below its level, and is
+  // placed tonight just if its supplier takes orders then.
   claim if result is some(advice) {
-    (advice.order is :now(_, _)) == (item.on_hand + item.on_order < advice.level)
+    (advice.order is :now(_, _) | :due(_, _)) == (stock < advice.level)
+      and (advice.order is :now(_, _)) == (stock < advice.level and item.order_days.has(weekday))
   }
 
   // It's then the fewest whole packs that reach the level.
   claim if result is some(advice) and advice.order is :now(packs, units) {
     units == packs * item.pack_size
-      and advice.level <= item.on_hand + item.on_order + units < advice.level + item.pack_size
+      and advice.level <= stock + units < advice.level + item.pack_size
   }
 
-  // Otherwise, unless the level is zero, it's due on the first day when the stock is below the
-  // level, at the average sales of the days that count.
+  // If it can't be placed tonight, it waits for the next order evening. It may run out just if the
+  // stock is less than average sales until then and over the lead time.
+  claim if result is some(advice) and advice.order is :due(evening, may_run_out) {
+    counted = days_that_count(days)
+    sold = counted.sum(day => Int(day.sold))
+    later = item.order_days.days_until_next(weekday)
+    evening == weekday.plus(later)
+      and item.order_days.has(evening)
+      and may_run_out == (stock * counted.size < (later + item.lead_days) * sold)
+  }
+
+  // Otherwise, unless the level is zero, it's due on the first order evening when the stock is
+  // below the level, at the average sales of the days that count.
   claim if result is some(advice) { (advice.order is :not_needed) == (advice.level == 0) }
   claim if result is some(advice) and advice.order is :in_days(later) {
     counted = days_that_count(days)
     sold = counted.sum(day => Int(day.sold))
-    spare = item.on_hand + item.on_order - advice.level
-    (later - 1) * sold <= spare * counted.size < later * sold
+    spare = stock - advice.level
+    item.order_days.has(weekday.plus(later))
+      and spare * counted.size < later * sold
+      and every sooner in 0..later {
+        if item.order_days.has(weekday.plus(sooner)) { sooner * sold <= spare * counted.size }
+      }
   }
 
   // There's advice just when a day counts.
@@ -112,7 +133,7 @@ pub fn advise(item: Item, days: [Day], replay_from: Date) -> Advice? uses Libm {
     days_sold_out: counted.count(day => not day.was_available),
     days_averaged: recent.size - counted.count(day => day.date >= replay_from),
     level,
-    order: order.next_order(level, item.on_hand, item.on_order, item.pack_size, pace),
+    order: order.next_order(level, item, pace, weekday_of(tonight)),
     replay: replay.replay(recent, level, item.lead_days, item.pack_size),
     stretches: stretches.tally(counted, item.lead_days, wait, level),
   }

@@ -2,6 +2,8 @@ import ./quantities { DailyUnits, Risk }
 import ./replay { Shortage }
 import ./schedule { OrderDays }
 
+const thursday = Date { year: 2026, month: 12, day: 31 }
+
 fn date_of(index: Int) -> Date {
   Date.of(2026, 3, 1)?.plus_days(index) else panic("it's soon after March 2026")
 }
@@ -23,7 +25,7 @@ fn apart_from_replay(advice: Advice) -> Advice {
 
 test "an item is fitted, given a level, ordered and replayed" {
   // Five days at a Poisson mean of 2 need a level of 15, which is 7 more than the stock.
-  expect advise(tea(), days_of([1, none, 2, none, 3]), date_of(2)) == Advice {
+  expect advise(tea(), days_of([1, none, 2, none, 3]), date_of(2), thursday) == Advice {
     daily: Demand { model: :poisson, mean: 2.0, variance: 2.0 },
     days_used: 3,
     days_sold_out: 0,
@@ -37,19 +39,26 @@ test "an item is fitted, given a level, ordered and replayed" {
 
 test "the level and the stretches cover the supplier's wait" {
   item = Item { ..tea(), lead_days: 1, order_days: OrderDays { weekdays: [:mon, :thu] } }
-  advice = advise(item, days_of([1, 2, 3, 0, 4, 2]), date_of(0)) else panic("there are sales")
+  advice =
+    advise(item, days_of([1, 2, 3, 0, 4, 2]), date_of(0), thursday) else panic("there are sales")
   expect advice.level == 15 and advice.stretches == Stretches { count: 2, outran: 0 }
+}
+
+test "an item that can't be ordered tonight is due on its supplier's next evening" {
+  item = Item { ..tea(), order_days: OrderDays { weekdays: [:wed, :sat] } }
+  expect advise(item, days_of([1, 2, 3]), date_of(0), thursday)?.order == :due(:sat, true)
 }
 
 test "a burst beyond the level shows up in the replay, if it's recent" {
   days = days_of(List.filled_by(200, index => if index is 20 | 190 { some(30) } else { some(0) }))
-  advice = advise(tea(), days, date_of(150)) else panic("there are sales")
+  advice = advise(tea(), days, date_of(150), thursday) else panic("there are sales")
   expect advice.replay.shortages == [Shortage { date: date_of(190), units: 30 - advice.level }]
 }
 
 test "a burst that emptied the shelf still counts as demand" {
   burst = Day { date: date_of(3), sold: 12, was_available: false }
-  advice = advise(tea(), days_of([0, 0, 0]) + [burst], date_of(0)) else panic("there are sales")
+  advice =
+    advise(tea(), days_of([0, 0, 0]) + [burst], date_of(0), thursday) else panic("there are sales")
   expect advice.daily.mean == 3.0 and advice.days_sold_out == 1 and advice.replay.sold == 12
 }
 
@@ -57,13 +66,13 @@ test "a burst that emptied the shelf still counts as demand" {
 test "an order isn't due a day early when the spare stock is a multiple of the average" {
   days = days_of(List.filled_by(60, index => if index < 6 { some(2) } else { some(1) }))
   item = Item { ..tea(), on_hand: 35 }
-  advice = advise(item, days, date_of(0)) else panic("there are sales")
+  advice = advise(item, days, date_of(0), thursday) else panic("there are sales")
   expect advice.level == 7 and advice.order == :in_days(31)
 }
 
 test "an item that was never available gets no advice" {
-  expect advise(tea(), days_of([]), date_of(0)) is none
-  expect advise(tea(), days_of([none, none]), date_of(0)) is none
+  expect advise(tea(), days_of([]), date_of(0), thursday) is none
+  expect advise(tea(), days_of([none, none]), date_of(0), thursday) is none
 }
 
 test "days when the shelf was empty change no model, level or order, wherever they fall" (
@@ -72,8 +81,8 @@ test "days when the shelf was empty change no model, level or order, wherever th
   replay_from: u8,
 ) {
   days = days_of(sales)
-  with_them = advise(item, days, date_of(replay_from))
-  without = advise(item, days.filter(day => day.was_available), date_of(replay_from))
+  with_them = advise(item, days, date_of(replay_from), thursday)
+  without = advise(item, days.filter(day => day.was_available), date_of(replay_from), thursday)
   expect with_them.map(advice => apart_from_replay(advice))
     == without.map(advice => apart_from_replay(advice))
 }
@@ -83,8 +92,8 @@ test "asking for fewer shortages never lowers the advised level" (
   days: List<Day>,
   risk: Risk,
 ) {
-  given = advise(item, days, date_of(0))?.level else 0
-  changed = advise(Item { ..item, risk }, days, date_of(0))?.level else 0
+  given = advise(item, days, date_of(0), thursday)?.level else 0
+  changed = advise(Item { ..item, risk }, days, date_of(0), thursday)?.level else 0
   expect if risk <= item.risk { changed >= given } else { changed <= given }
 }
 
@@ -99,7 +108,7 @@ test "the replay is at least as short as the recorded sales alone would have bee
     Day { date: date_of(index), sold, was_available }
   })
 
-  advice = advise(item, days, date_of(0)) else panic("the last day counts")
+  advice = advise(item, days, date_of(0), thursday) else panic("the last day counts")
   recorded = replay.replay(days, advice.level, item.lead_days, item.pack_size)
   expect advice.replay.units_short() >= recorded.units_short()
   expect advice.replay.day_count() == days.size

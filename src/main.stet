@@ -101,8 +101,9 @@ fn entry_for(item: Item, sales: Sales, options: Options) -> Entry {
   }
 
   // The advice is for that item and just those days, and is passed on unchanged.
-  claim before advice.advise(advised, days, replay_from) {
+  claim before advice.advise(advised, days, replay_from, tonight) {
     advised == item
+      and tonight == sales.last_date
       and replay_from == weeks_back(sales.last_date, options.weeks_to_replay())
       and last History.days returned filled
       and days == filled
@@ -127,13 +128,14 @@ fn entry_for(item: Item, sales: Sales, options: Options) -> Entry {
     )
   }
 
+  replay_from = weeks_back(sales.last_date, options.weeks_to_replay())
   Entry {
     item,
     days_unavailable: days.count(day => not day.was_available),
     days_presumed_out: days.count(day => {
       options.gaps is :zero and not day.was_available and not history.has_record(day.date)
     }),
-    advice: advice.advise(item, days, weeks_back(sales.last_date, options.weeks_to_replay())),
+    advice: advice.advise(item, days, replay_from, sales.last_date),
   }
 }
 

@@ -1,10 +1,13 @@
 // Decides when to order an item, and how much.
+import ./input { Item }
 import ./quantities { PackSize, Stock }
+import ./schedule { Weekday }
 
 pub type Order =
   | now(packs: Size, units: Size)
-  | in_days(Int)  // The stock is expected to fall below the level after this many days.
-  | not_needed    // No stock is below a level of zero.
+  | due(evening: Weekday, may_run_out: Bool)  // It's below the level, but can't be ordered tonight.
+  | in_days(Int)  // The days to the first order evening when it's expected to be below the level.
+  | not_needed  // No stock is below a level of zero.
 
 // Average sales, as so many units in so many days. A float would round 66 in 60 up, and so use up
 // the stock a day early.
@@ -38,32 +41,50 @@ spec fn is_below_after(days: Int, stock: Int, level: Int, pace: Pace) -> Bool {
   stock * pace.days - days * pace.units < level * pace.days
 }
 
-pub fn next_order(
-  level: Stock,
-  on_hand: Stock,
-  on_order: Stock,
-  pack_size: PackSize,
-  pace: Pace,
-) -> Order {
+pub fn next_order(level: Stock, item: Item, pace: Pace, tonight: Weekday) -> Order {
   require level == 0 or pace.units > 0
 
-  claim (result is :now(_, _)) == (on_hand + on_order < level)
+  spec stock = item.on_hand + item.on_order
+  claim (result is :now(_, _)) == (stock < level and item.order_days.has(tonight))
   claim if result is :now(packs, units) {
-    units == packs * pack_size and units == units_to_buy(level, on_hand, on_order, pack_size)
+    units == packs * item.pack_size
+      and units == units_to_buy(level, item.on_hand, item.on_order, item.pack_size)
   }
 
-  // A later order is due on the first day when the stock is below the level, if there's such a day.
+  // On another evening it waits for the next order evening, and says if the stock won't last.
+  claim (result is :due(_, _)) == (stock < level and not item.order_days.has(tonight))
+  claim if result is :due(evening, may_run_out) {
+    days = item.order_days.days_until_next(tonight)
+    evening == tonight.plus(days)
+      and may_run_out == is_below_after(days + item.lead_days, stock, 0, pace)
+  }
+
+  // A later order is on the first order evening when the stock is below the level, if there's one.
   claim (result is :not_needed) == (level == 0)
   claim if result is :in_days(days) {
-    is_below_after(days, on_hand + on_order, level, pace)
-      and not is_below_after(days - 1, on_hand + on_order, level, pace)
+    item.order_days.has(tonight.plus(days))
+      and is_below_after(days, stock, level, pace)
+      and every sooner in 0..days {
+        not (item.order_days.has(tonight.plus(sooner))
+          and is_below_after(sooner, stock, level, pace))
+      }
   }
 
   if level == 0 { return :not_needed }
 
-  units = units_to_buy(level, on_hand, on_order, pack_size)
-  if units > 0 { return :now(units / pack_size, units) }
+  spare = item.on_hand + item.on_order - level
+  if spare >= 0 {
+    until_below = spare * pace.days / pace.units + 1
+    return :in_days(until_below + item.order_days.days_until_next(tonight.plus(until_below)))
+  }
 
-  spare = on_hand + on_order - level
-  :in_days(spare * pace.days / pace.units + 1)
+  until_order = item.order_days.days_until_next(tonight)
+  if until_order > 0 {
+    may_run_out =
+      (item.on_hand + item.on_order) * pace.days < (until_order + item.lead_days) * pace.units
+    return :due(tonight.plus(until_order), may_run_out)
+  }
+
+  units = units_to_buy(level, item.on_hand, item.on_order, item.pack_size)
+  :now(units / item.pack_size, units)
 }

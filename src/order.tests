@@ -1,29 +1,64 @@
+import ./schedule { OrderDays }
+
 const five_a_day = Pace { units: 5, days: 1 }
 
+// It can be ordered on any evening.
+fn stocked(on_hand: Stock, on_order: Stock) -> Item {
+  Item { name: "tea", lead_days: 2, pack_size: 12, risk: 5, on_hand, on_order }
+}
+
+fn Item.on_mondays(self) -> Item { Item { ..self, order_days: OrderDays { weekdays: [:mon] } } }
+
 test "an order is rounded up to whole packs" {
-  expect next_order(50, 13, 0, 12, five_a_day) == :now(4, 48)
-  expect next_order(50, 14, 0, 12, five_a_day) == :now(3, 36)
-  expect next_order(50, 49, 0, 12, five_a_day) == :now(1, 12)
+  expect next_order(50, stocked(13, 0), five_a_day, :thu) == :now(4, 48)
+  expect next_order(50, stocked(14, 0), five_a_day, :thu) == :now(3, 36)
+  expect next_order(50, stocked(49, 0), five_a_day, :thu) == :now(1, 12)
 }
 
 test "stock on its way counts as much as stock on the shelf" {
-  expect next_order(50, 2, 36, 12, five_a_day) == :now(1, 12)
-  expect next_order(50, 0, 60, 12, five_a_day) == next_order(50, 60, 0, 12, five_a_day)
+  expect next_order(50, stocked(2, 36), five_a_day, :thu) == :now(1, 12)
+  expect next_order(50, stocked(0, 60), five_a_day, :thu)
+    == next_order(50, stocked(60, 0), five_a_day, :thu)
 }
 
 test "an order is due on the day that average sales take the stock below the level" {
-  expect next_order(50, 50, 0, 12, five_a_day) == :in_days(1)
-  expect next_order(50, 59, 0, 12, five_a_day) == :in_days(2)
-  expect next_order(50, 60, 0, 12, five_a_day) == :in_days(3)
-  expect next_order(1, 3, 0, 12, Pace { units: 1, days: 4 }) == :in_days(9)
+  expect next_order(50, stocked(50, 0), five_a_day, :thu) == :in_days(1)
+  expect next_order(50, stocked(59, 0), five_a_day, :thu) == :in_days(2)
+  expect next_order(50, stocked(60, 0), five_a_day, :thu) == :in_days(3)
+  expect next_order(1, stocked(3, 0), Pace { units: 1, days: 4 }, :thu) == :in_days(9)
 }
 
 test "a level of zero never calls for an order" {
-  expect next_order(0, each(0, 7), 0, 12, Pace { units: each(0, 1), days: 100 }) == :not_needed
+  expect next_order(0, stocked(each(0, 7), 0), Pace { units: each(0, 1), days: 100 }, :thu)
+    == :not_needed
+  expect next_order(0, stocked(0, 0).on_mondays(), five_a_day, each(Weekday.all)) == :not_needed
 }
 
 test "the most stock with the slowest sales still has an answer" {
   most = 1_000_000_000_000
-  expect next_order(1, most, most, 1, Pace { units: 1, days: 36_400 })
-    == :in_days((2 * most - 1) * 36_400 + 1)
+  item = Item { ..stocked(most, most), pack_size: 1 }
+  pace = Pace { units: 1, days: 36_400 }
+  expect next_order(1, item, pace, :thu) == :in_days((2 * most - 1) * 36_400 + 1)
+  expect next_order(1, item.on_mondays(), pace, :thu) == :in_days((2 * most - 1) * 36_400 + 4)
+}
+
+test "an item below its level is only bought on an order evening" {
+  item = stocked(49, 0).on_mondays()
+  expect next_order(50, item, five_a_day, :mon) == :now(1, 12)
+  expect next_order(50, item, five_a_day, each(:tue, :thu, :sun)) == :due(:mon, false)
+}
+
+test "a later order waits for an order evening, which is never tonight" {
+  expect next_order(50, stocked(each(50, 69), 0).on_mondays(), five_a_day, :thu) == :in_days(4)
+  expect next_order(50, stocked(70, 0).on_mondays(), five_a_day, :thu) == :in_days(11)
+  expect next_order(50, stocked(50, 0).on_mondays(), five_a_day, :mon) == :in_days(7)
+}
+
+// It's 4 days to Monday. As floats, 50 days at 1.1 would come to a little over 55.
+test "an item that's due may run out if its stock is less than the exact average until delivery" {
+  expect next_order(50, stocked(20, 10).on_mondays(), five_a_day, :thu) == :due(:mon, false)
+  expect next_order(50, stocked(19, 10).on_mondays(), five_a_day, :thu) == :due(:mon, true)
+
+  slow = Item { ..stocked(55, 0).on_mondays(), lead_days: 46 }
+  expect next_order(99, slow, Pace { units: 66, days: 60 }, :thu) == :due(:mon, false)
 }

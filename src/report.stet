@@ -60,6 +60,7 @@ fn describe(order: Order) -> Text {
     :now(packs, units) => {
       "now: buy {packs.with_noun("pack", "packs")} ({units.with_noun("unit", "units")})"
     }
+    :due(evening, _) => "due on {evening.title}"
     :in_days(days) => "in about {days.with_noun("day", "days")}"
     :not_needed => "not needed"
   }
@@ -127,6 +128,10 @@ fn warning_row(entry: Entry) -> List<Text>? {
     problems.push(
       "past sales outran its level in {stretches.outran} of {stretches.count} stretches"
     )
+  }
+
+  if advice.order is :due(evening, true) {
+    problems.push("may run out before an order on {evening.title} could arrive")
   }
 
   if problems.is_empty() { none } else { [entry.item.name, problems.join("; ")] }

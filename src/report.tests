@@ -51,6 +51,7 @@ test "the report has the advice, the replay and each shortage" {
 
 test "each kind of order is put in words" {
   expect describe(:now(1, 1)) == "now: buy 1 pack (1 unit)"
+  expect describe(:due(:mon, each(false, true))) == "due on Mon"
   expect describe(:in_days(3)) == "in about 3 days"
   expect describe(:not_needed) == "not needed"
 }
@@ -91,6 +92,14 @@ test "the warnings of a misleading replay or level come last, in order" {
       + "taken as out on 3 days with no row, so add a yes row if it was back sooner; "
       + "past sales outran its level in 4 of 30 stretches\n"
   )
+}
+
+test "an item that's due and may run out is warned of, after any other warning" {
+  expect not report_on("tea", Advice { ..tea_advice(), order: :due(:fri, false) }).contains("Warn")
+
+  stretches = Stretches { count: 30, outran: 4 }
+  expect report_on("tea", Advice { ..tea_advice(), order: :due(:fri, true), stretches })
+    .ends_with("4 of 30 stretches; may run out before an order on Fri could arrive\n")
 }
 
 test "a name can't add a line or send codes to the terminal" {
