@@ -79,18 +79,18 @@ pub fn advise(item: Item, days: [Day], replay_from: Date, tonight: Date) -> Advi
   }
 
   // The replay is on the item's own terms and at the advised level.
-  claim before replay.replay(_, _, lead_days, pack_size) {
-    lead_days == item.lead_days and pack_size == item.pack_size
+  claim before replay.replay(_, _, lead_days, pack_size, order_days) {
+    lead_days == item.lead_days and pack_size == item.pack_size and order_days == item.order_days
   }
 
   claim if result is some(advice) {
-    last replay.replay(_, level, _, _) returned outcome
+    last replay.replay(_, level, _, _, _) returned outcome
       and level == advice.level
       and outcome == advice.replay
   }
 
   // If a recent day counts, the replay skips no date, and takes no day for less than it sold.
-  claim before replay.replay(replayed, _, _, _) {
+  claim before replay.replay(replayed, _, _, _, _) {
     if days_that_count(days).any(day => day.date >= replay_from) {
       history.leaves_nothing_out(replayed, days.filter(day => day.date >= replay_from), days)
     } else {
@@ -99,7 +99,7 @@ pub fn advise(item: Item, days: [Day], replay_from: Date, tonight: Date) -> Advi
   }
 
   // An empty shelf isn't taken for no demand: up to any date, the days out get average demand.
-  claim before replay.replay(replayed, _, _, _) {
+  claim before replay.replay(replayed, _, _, _, _) {
     recorded = days.filter(day => day.date >= replay_from)
     every end in 0..=replayed.size {
       history.averages_days_out(replayed[..end], recorded[..end], days)
@@ -134,7 +134,7 @@ pub fn advise(item: Item, days: [Day], replay_from: Date, tonight: Date) -> Advi
     days_averaged: recent.size - counted.count(day => day.date >= replay_from),
     level,
     order: order.next_order(level, item, pace, weekday_of(tonight)),
-    replay: replay.replay(recent, level, item.lead_days, item.pack_size),
+    replay: replay.replay(recent, level, item.lead_days, item.pack_size, item.order_days),
     stretches: stretches.tally(counted, item.lead_days, wait, level),
   }
 }

@@ -109,7 +109,7 @@ test "the replay is at least as short as the recorded sales alone would have bee
   })
 
   advice = advise(item, days, date_of(0), thursday) else panic("the last day counts")
-  recorded = replay.replay(days, advice.level, item.lead_days, item.pack_size)
+  recorded = replay.replay(days, advice.level, item.lead_days, item.pack_size, item.order_days)
   expect advice.replay.units_short() >= recorded.units_short()
   expect advice.replay.day_count() == days.size
 }

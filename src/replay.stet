@@ -1,8 +1,9 @@
 // Replays past demand against a reorder level, to see how that level would have fared.
-import time { Date }
+import time { Date, epoch_day }
 import ./history { Day }
 import ./order
 import ./quantities { LeadDays, PackSize, Stock }
+import ./schedule { OrderDays, weekday_of }
 
 pub data Shortage { date: Date, units: Size }
 
@@ -33,30 +34,50 @@ spec fn shortages_in(days: [Day], orders: [Size], level: Int, lead_days: Size) -
   if last.sold > morning { before + [(last.date, last.sold - morning)] } else { before }
 }
 
-// Says whether each evening's order was the fewest packs that restored the level, counting what
-// was left on the shelf and what was on its way.
+// Says whether each order evening's order was the fewest packs that restored the level, counting
+// what was left on the shelf and what was on its way.
 spec fn restores_level(
   days: [Day],
   orders: [Size],
   level: Int,
   lead_days: Size,
   pack_size: Int,
+  order_days: OrderDays,
 ) -> Bool {
   last = days.last() else return true
   earlier = days.size - 1
   placed = orders.first_items(earlier)
   left = max(shelf_after(days[..earlier], placed, level, lead_days) - last.sold, 0)
   stock = left + placed.last_items(lead_days).sum()
-  restores_level(days[..earlier], placed, level, lead_days, pack_size)
+  restores_level(days[..earlier], placed, level, lead_days, pack_size, order_days)
     and orders.get(earlier) is some(units)
-    and stock + units >= level
+    and (stock + units >= level or not order_days.has(weekday_of(last.date)))
     and (units == 0 or stock + units - pack_size < level)
 }
 
+// The number of these days up to their last order evening, or zero if they have none.
+spec fn through_last_order(days: [Day], order_days: OrderDays) -> Int {
+  claim 0 <= result <= days.size
+
+  last = days.last() else return 0
+  if order_days.has(weekday_of(last.date)) { return days.size }
+  through_last_order(days[..days.size - 1], order_days)
+}
+
+spec fn is_consecutive(days: [Day]) -> Bool {
+  every at in 0..days.size { epoch_day(days[at].date) == epoch_day(days[0].date) + at }
+}
+
 // The shelf starts with just the level on it, and nothing is on its way. A customer who finds it
-// empty doesn't come back. Each evening the shop orders, and then shelves what it ordered
-// `lead_days` evenings ago.
-pub fn replay(days: [Day], level: Stock, lead_days: LeadDays, pack_size: PackSize) -> Replay {
+// empty doesn't come back. Each evening the shop orders, if it's an order evening, and then shelves
+// what it ordered `lead_days` evenings ago.
+pub fn replay(
+  days: [Day],
+  level: Stock,
+  lead_days: LeadDays,
+  pack_size: PackSize,
+  order_days: OrderDays,
+) -> Replay {
   // Each unit that was wanted is either sold or reported as short.
   claim result.sold + result.shortages.sum(shortage => shortage.units)
     == days.sum(day => Int(day.sold))
@@ -66,17 +87,34 @@ pub fn replay(days: [Day], level: Stock, lead_days: LeadDays, pack_size: PackSiz
   claim result.sold <= level + result.orders[..max(days.size - 1 - lead_days, 0)].sum()
   claim every units in result.orders { units % pack_size == 0 }
 
+  // Nothing is ordered on an evening when the supplier takes no orders.
+  claim every at, day in days {
+    order_days.has(weekday_of(day.date)) or result.orders[at] == 0
+  }
+
   // It orders just when it has to, and is short just when the shelf is empty.
-  claim restores_level(days, result.orders, level, lead_days, pack_size)
+  claim restores_level(days, result.orders, level, lead_days, pack_size, order_days)
   claim result.shortages.map(shortage => (shortage.date, Int(shortage.units)))
     == shortages_in(days, result.orders, level, lead_days)
 
-  // The shop replaces all that it sells, and never buys as much as a pack more.
-  claim result.sold <= result.orders.sum() < result.sold + pack_size
+  // The shop replaces all that it sells by its last order evening, and never buys a pack more.
+  claim result.sold
+    <= result.orders.sum() + days[through_last_order(days, order_days)..].sum(day => Int(day.sold))
+  claim result.orders.sum() < result.sold + pack_size
 
-  // Nobody is turned away if the level covers every stretch from an order until its delivery.
+  // Nobody is turned away if the level covers every stretch from an order evening until the next
+  // one's delivery.
   claim if every today in 0..days.size {
-    days[max(today - lead_days, 0)..today + 1].sum(day => Int(day.sold)) <= level
+    since = through_last_order(days[..max(today - lead_days, 0)], order_days)
+    days[since..today + 1].sum(day => Int(day.sold)) <= level
+  } {
+    result.shortages.is_empty()
+  }
+
+  // No such stretch is longer than the lead time and the wait.
+  claim if is_consecutive(days) and every today in 0..days.size {
+    since = max(today + 1 - lead_days - order_days.wait(), 0)
+    days[since..today + 1].sum(day => Int(day.sold)) <= level
   } {
     result.shortages.is_empty()
   }
@@ -88,11 +126,13 @@ pub fn replay(days: [Day], level: Stock, lead_days: LeadDays, pack_size: PackSiz
     invariant orders.size == today
     invariant on_order == orders[max(today - lead_days, 0)..].sum()
     invariant on_hand == shelf_after(days[..today], orders, level, lead_days)
-    invariant restores_level(days[..today], orders, level, lead_days, pack_size)
+    invariant restores_level(days[..today], orders, level, lead_days, pack_size, order_days)
     invariant shortages.map(shortage => (shortage.date, Int(shortage.units)))
       == shortages_in(days[..today], orders, level, lead_days)
     invariant every since in 0..=today {
-      sold <= orders[..since].sum() + days[since..today].sum(day => Int(day.sold))
+      if since == 0 or order_days.has(weekday_of(days[since - 1].date)) {
+        sold <= orders[..since].sum() + days[since..today].sum(day => Int(day.sold))
+      }
     }
 
     served = min(Int(day.sold), on_hand)
@@ -102,7 +142,8 @@ pub fn replay(days: [Day], level: Stock, lead_days: LeadDays, pack_size: PackSiz
       shortages.push(Shortage { date: day.date, units: day.sold - served })
     }
 
-    units = order.units_to_buy(level, on_hand, on_order, pack_size)
+    can_order = order_days.has(weekday_of(day.date))
+    units = if can_order { order.units_to_buy(level, on_hand, on_order, pack_size) } else { 0 }
     orders.push(units)
     on_order += units
 

@@ -1,8 +1,10 @@
 import ./quantities { DailyUnits }
+import ./schedule { Weekday, every_day }
 
 type Few = Int where 0 <= it <= 12
 type ShortWait = Int where 0 <= it <= 4
 
+// The first is a Sunday.
 fn date_of(index: Int) -> Date {
   Date.of(2026, 3, 1)?.plus_days(index) else panic("it's soon after March 2026")
 }
@@ -16,7 +18,7 @@ fn days_of(wanted: [Int]) -> List<Day> {
 }
 
 test "a burst empties the shelf until the delivery comes" {
-  expect replay(days_of([2, 9, 1, 3, 4]), 8, 2, 6) == Replay {
+  expect replay(days_of([2, 9, 1, 3, 4]), 8, 2, 6, every_day) == Replay {
     sold: 15,
     shortages: [Shortage { date: date_of(1), units: 3 }, Shortage { date: date_of(2), units: 1 }],
     orders: [6, 6, 0, 0, 6],
@@ -24,29 +26,44 @@ test "a burst empties the shelf until the delivery comes" {
 }
 
 test "with no lead time, an order is on the shelf the next morning" {
-  expect replay(days_of([5, 5, 5]), 5, 0, 1)
+  expect replay(days_of([5, 5, 5]), 5, 0, 1, every_day)
     == Replay { sold: 15, shortages: [], orders: [5, 5, 5] }
 }
 
 test "stock on its way isn't ordered again" {
-  expect replay(days_of([4, 0, 0, 0, 0]), 4, 3, 1).orders == [4, 0, 0, 0, 0]
+  expect replay(days_of([4, 0, 0, 0, 0]), 4, 3, 1, every_day).orders == [4, 0, 0, 0, 0]
+}
+
+test "it orders only on order evenings, and a delivery may come on any day" {
+  expect replay(days_of([2, 2, 2, 2, 2, 2, 2, 2, 2]), 7, 2, 1, OrderDays { weekdays: [:mon, :fri] })
+    == Replay {
+      sold: 13,
+      shortages: [
+        Shortage { date: date_of(3), units: 1 },
+        Shortage { date: date_of(6), units: 2 },
+        Shortage { date: date_of(7), units: 2 },
+      ],
+      orders: [0, 4, 0, 0, 0, 7, 0, 0, 2],
+    }
 }
 
 test "no days give an empty replay" {
-  expect replay([], 4, 3, 1) == Replay { sold: 0, shortages: [], orders: [] }
+  expect replay([], 4, 3, 1, every_day) == Replay { sold: 0, shortages: [], orders: [] }
 }
 
 test "a level that covers the busiest stretch until a delivery is never short" (
   wanted: List<Few>,
   lead_days: ShortWait,
   pack_size: PackSize,
+  drawn: OrderDays?,
 ) {
+  order_days = drawn else every_day
   stretches = List.filled_by(
     wanted.size,
-    at => wanted[at..].first_items(lead_days + 1).sum(units => Int(units)),
+    at => wanted[at..].first_items(lead_days + order_days.wait()).sum(units => Int(units)),
   )
   days = days_of(wanted.map(units => Int(units)))
-  expect replay(days, stretches.max() else 0, lead_days, pack_size).shortages.is_empty()
+  expect replay(days, stretches.max() else 0, lead_days, pack_size, order_days).shortages.is_empty()
 }
 
 // The model moves one unit and one pack at a time, and keeps the day on which each pack is due.
@@ -55,7 +72,9 @@ test "matches a plain model" (
   level: Few,
   lead_days: ShortWait,
   extra: ShortWait,
+  drawn: OrderDays?,
 ) {
+  order_days = drawn else every_day
   pack_size = extra + 1
   var shelf: Int = level, due = List<Int>()
   var expected = Replay { sold: 0, shortages: [], orders: [] }
@@ -78,7 +97,8 @@ test "matches a plain model" (
     }
 
     var packs = 0
-    while shelf + due.size * pack_size < level {
+    can_order = order_days.weekdays.has(Weekday.all[(today + 6) % 7])
+    while can_order and shelf + due.size * pack_size < level {
       due.push(today + lead_days + 1)
       packs += 1
     }
@@ -86,5 +106,6 @@ test "matches a plain model" (
     expected.orders.push(packs * pack_size)
   }
 
-  expect replay(days_of(wanted.map(units => Int(units))), level, lead_days, pack_size) == expected
+  expect replay(days_of(wanted.map(units => Int(units))), level, lead_days, pack_size, order_days)
+    == expected
 }
