@@ -1,12 +1,18 @@
-// Reads the buyer's two CSV files.
+// Reads the buyer's CSV files.
 import csv
+import format
 import time { Date }
 import ./history { Day, History }
-import ./quantities { DailyUnits, LeadDays, PackSize, Risk, Stock }
+import ./quantities { DailyUnits, LeadDays, MinimumPacks, PackSize, Risk, Stock }
 import ./schedule { OrderDays, every_day }
 
 pub type Name = Text where not it.is_empty(), "can't be blank"
 
+pub data Supplier { name: Name, order_days: OrderDays, minimum_packs: MinimumPacks }
+
+Supplier is csv.Csv { name as "supplier" }
+
+// An item doesn't carry its supplier's minimum, so that can't change its advice or its replay.
 pub data Item {
   name: Name,
   lead_days: LeadDays,
@@ -14,13 +20,19 @@ pub data Item {
   risk: Risk,
   on_hand: Stock,
   on_order: Stock,
+  supplier: Name? = none,
   order_days: OrderDays = every_day,
 }
 
 Item is csv.Csv {
   name as "item", risk as "risk_percent"
+  skip supplier
   skip order_days
 }
+
+data SuppliedItem { item: format.Flat<Item>, supplier: Name }
+
+SuppliedItem is csv.Csv
 
 // `available` has no default, so that a misspelled heading can't turn empty shelves into no demand.
 data SalesRow { item: Name, date: Date, sold: DailyUnits, available: Bool }
@@ -31,9 +43,36 @@ pub data Sales { histories: Map<Text, History>, last_date: Date }
 
 pub data InvalidFile { message: Text }
 
-pub fn read_items(text: Str) -> List<Item> {
+// Returns the suppliers by name, in the file's order.
+pub fn read_suppliers(text: Str) -> Map<Text, Supplier> {
+  var suppliers = Map<Text, Supplier>()
+  each_row<Supplier>(text, (supplier, line) => {
+    if suppliers.has(supplier.name) { fail invalid_line(line, "{supplier.name} is listed twice") }
+    suppliers[supplier.name] = supplier
+  })
+
+  if suppliers.is_empty() { fail InvalidFile { message: "there are no suppliers" } }
+  suppliers
+}
+
+// Any `supplier` column is ignored, and each item can be ordered on any evening.
+pub fn read_items(text: Str) -> List<Item> { list_items<Item>(text, (item, _) => item) }
+
+pub fn read_supplied_items(text: Str, suppliers: Map<Text, Supplier>) -> List<Item> {
+  list_items<SuppliedItem>(text, (row, line) => {
+    supplier = suppliers.get(row.supplier)
+      else fail invalid_line(line, "supplier: {row.supplier} isn't in the suppliers file")
+    Item { ..row.item.value, supplier: supplier.name, order_days: supplier.order_days }
+  })
+}
+
+fn list_items<Row: csv.Csv + Owned>(
+  text: Str,
+  item_in: fn(Row, Int) -> Item fails InvalidFile,
+) -> List<Item> {
   var items = List<Item>(), names = Set<Text>()
-  each_row<Item>(text, (item, line) => {
+  each_row<Row>(text, (row, line) => {
+    item = item_in(row, line)
     if names.has(item.name) { fail invalid_line(line, "{item.name} is listed twice") }
     names.add(item.name)
     items.push(item)

@@ -33,7 +33,7 @@ test "a mistake's line is still right after a repeated heading that takes two li
     == "sold: must be 0 to 1000000, on line 5"
 }
 
-// Three of these are the names of fields of `Item`, but not of its columns.
+// The last four are the names of fields of `Item`, but not of its columns.
 table Unused | heading: Str {
   note       | "note"
   upper_note | "NOTE"
@@ -42,6 +42,7 @@ table Unused | heading: Str {
   item_name  | "name"
   item_risk  | "risk"
   order_days | "order_days"
+  supplier   | "supplier"
 }
 
 // Returns the headings and the row of a file for one item, with other columns among its own.
@@ -161,4 +162,84 @@ test "sales that can't be right are refused" {
   expect sales_problem(sales_header + "tea,2026-03-01,1")
     == "a row has a different number of cells than the header, on line 2"
   expect sales_problem(each("", sales_header)) == "there are no sales"
+}
+
+const suppliers_header = "supplier,order_days,minimum_packs\n"
+
+fn suppliers_problem(rows: Str) -> Text {
+  _ = read_suppliers(suppliers_header + rows) catch e { return e.message }
+  "accepted"
+}
+
+fn supplied_items(text: Str) -> List<Item> {
+  read_supplied_items(text, read_suppliers(suppliers_header + "Dairy,Mon,0\nGrocer,Tue Fri,5"))
+}
+
+fn supplied_problem(text: Str) -> Text {
+  _ = supplied_items(text) catch e { return e.message }
+  "accepted"
+}
+
+test "suppliers are read by the same rules as the other files, and keep their order" {
+  text = "\u{feff}Minimum_Packs,note,note, Supplier ,order_days\r\n"
+    + "1000000,a,b, \"Mill, The\" , sun  THU \r\n,,,,\r\n0,,,Dairy,Mon\r\n"
+  expect read_suppliers(text).values() == [
+    Supplier {
+      name: "Mill, The",
+      order_days: OrderDays { weekdays: [:sun, :thu] },
+      minimum_packs: 1_000_000,
+    },
+    Supplier { name: "Dairy", order_days: OrderDays { weekdays: [:mon] }, minimum_packs: 0 },
+  ]
+}
+
+test "order days are the seven short names, with spaces between and none twice" {
+  wanted = "must be one or more of Mon Tue Wed Thu Fri Sat Sun, with spaces between and none twice"
+  expect suppliers_problem("Dairy,Mon Tue Wed Thu Fri Sat Sun,0") == "accepted"
+  cell = each("Mon Thu mon", "Monday", "MonThu", "Mon,Thu", "Mon-Fri", "Mon\tThu", "Mon x", "1", "")
+  expect suppliers_problem("Dairy,\"{cell}\",0") == "order_days: {wanted}, on line 2"
+}
+
+test "each supplier is listed once with a minimum in range, and there's at least one" {
+  expect suppliers_problem("Dairy,Mon,0\nDairy,Tue,1") == "Dairy is listed twice, on line 3"
+  expect suppliers_problem(" ,Mon,0") == "supplier: can't be blank, on line 2"
+  expect suppliers_problem("Dairy,Mon,{each(-1, 1_000_001)}")
+    == "minimum_packs: must be 0 to 1000000, on line 2"
+  expect suppliers_problem("") == "there are no suppliers"
+}
+
+test "an item gets its own supplier's order days" {
+  expect supplied_items(" Supplier ,{items_header} Grocer ,tea,3,6,5,1,2")
+    == [Item { ..tea(), supplier: "Grocer", order_days: OrderDays { weekdays: [:tue, :fri] } }]
+}
+
+test "with suppliers, each item names one that's listed, spelled the same" {
+  header = "supplier," + items_header
+  expect supplied_problem(header + "Dairy,tea,3,6,5,1,2\ndairy,jam,3,6,5,1,2")
+    == "supplier: dairy isn't in the suppliers file, on line 3"
+  expect supplied_problem(header + ",tea,3,6,5,1,2") == "supplier: can't be blank, on line 2"
+  expect supplied_problem(items_header + "tea,3,6,5,1,2")
+    == "supplier: there's no column with this name, on line 2"
+  expect supplied_problem("SUPPLIER,{header}Dairy,Dairy,tea,3,6,5,1,2")
+    == "two columns have the same name, on line 1"
+}
+
+test "with suppliers, an item's other mistakes are refused as they are without" {
+  rows = each(
+    "tea,3,0,5,0,0",
+    "tea,3,6,100,0,0",
+    " ,3,6,5,0,0",
+    "tea,3,6,5,0,",
+    "tea,3,6,5,0,0\ntea,3,6,5,0,0",
+  )
+  expect supplied_problem("supplier,{items_header}Dairy," + rows.replace("\n", "\nDairy,"))
+    == items_problem(rows)
+}
+
+test "with suppliers, only a column that's used is refused if it comes twice" {
+  unused = each("note", "name", "risk", "order_days", "minimum_packs")
+  expect supplied_items("{unused},{unused},supplier,{items_header}7,7,Dairy,tea,3,6,5,1,2")
+    == supplied_items("supplier,{items_header}Dairy,tea,3,6,5,1,2")
+  expect supplied_problem("{each("ITEM", "On_Hand")},supplier,{items_header}7,Dairy,tea,3,6,5,1,2")
+    == "two columns have the same name, on line 1"
 }

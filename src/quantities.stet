@@ -3,6 +3,7 @@
 
 pub type DailyUnits = Int where 0 <= it <= 1_000_000
 pub type LeadDays = Int where 0 <= it <= 999
+pub type MinimumPacks = Int where 0 <= it <= 1_000_000
 pub type PackSize = Int where 1 <= it <= 1_000_000
 pub type Stock = Int where 0 <= it <= 1_000_000_000_000
 

@@ -20,6 +20,26 @@ pub type Wait = Int where 1 <= it <= 7
 
 pub data OrderDays { weekdays: List<Weekday> } where not weekdays.is_empty()
 
+OrderDays is Shown {
+  fn text(self) -> Text { @weekdays.map(weekday => weekday.title).join(" ") }
+}
+
+pub OrderDays is FromText {
+  misfit = "must be one or more of Mon Tue Wed Thu Fri Sat Sun, with spaces between and none twice"
+
+  fn read(text: Str) -> OrderDays? {
+    var weekdays = List<Weekday>()
+    for word in text.split(' ') {
+      if word.is_empty() { continue }
+      weekday = try Weekday.from_name(word.lower_ascii())
+      if weekdays.has(weekday) { return none }
+      weekdays.push(weekday)
+    }
+
+    if weekdays.is_empty() { none } else { OrderDays { weekdays } }
+  }
+}
+
 pub const every_day = OrderDays { weekdays: [:mon, :tue, :wed, :thu, :fri, :sat, :sun] }
 
 pub fn OrderDays.has(self, evening: Weekday) -> Bool { @weekdays.has(evening) }
