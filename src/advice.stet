@@ -23,6 +23,13 @@ pub data Advice {
   stretches: Stretches,
 }
 
+pub data Entry {
+  item: Item,
+  days_unavailable: Size,
+  days_presumed_out: Size,  // Those with no row, which `--gaps zero` took to be still out.
+  advice: Advice?,
+}
+
 // Returns none if no day says anything about demand. A level of zero would then be a guess, and
 // would keep a new or long-unavailable item off the shelf for good.
 pub fn advise(item: Item, days: [Day], replay_from: Date, tonight: Date) -> Advice? uses Libm {

@@ -1,16 +1,17 @@
 // reorder ITEMS SALES
 //
-// Reads the two files, advises on each item and prints the report.
+// Reads the files, advises on each item and prints the report.
 import cli
 import io
 import system
 import time { Date, epoch_day }
-import ./advice
+import ./advice { Entry }
 import ./fit
 import ./history { Gaps, History }
-import ./input { Item, Sales }
+import ./input { Item, Sales, Supplier }
+import ./purchasing
 import ./replay
-import ./report { Entry }
+import ./report
 
 // The rules are proved of `entry_for` and `advise`, so nothing may go round them.
 claim never uses advice.advise except [entry_for]
@@ -24,9 +25,12 @@ type Weeks = Int where 1 <= it <= 5200
 // Sets a reorder level for each item, and replays recent sales against it.
 // ITEMS is a CSV file with the columns item, lead_days, pack_size, risk_percent, on_hand, on_order.
 // SALES is a CSV file with the columns item, date, sold, available.
+// The suppliers FILE has the columns supplier, order_days, minimum_packs, and ITEMS then needs a
+// supplier column too.
 data Options {
   items: cli.File,
   sales: cli.File,
+  suppliers: cli.File?,       // a CSV file that says when each supplier takes orders
   history_weeks: Weeks = 52,  // how many weeks of sales to learn from
   replay_weeks: Weeks?,       // how many of those weeks to replay, by default 8 or all if fewer
   gaps: Gaps = :refuse,       // what a day with no row in SALES means
@@ -34,7 +38,9 @@ data Options {
   where (replay_weeks else history_weeks) <= history_weeks,
     "--replay-weeks is more than --history-weeks"
 
-Options is cli.Cli { items as "ITEMS", sales as "SALES", gaps as "--gaps" }
+Options is cli.Cli {
+  items as "ITEMS", sales as "SALES", suppliers as "--suppliers FILE", gaps as "--gaps"
+}
 
 fn Options.weeks_to_replay(self) -> Weeks {
   claim result <= @history_weeks
@@ -64,16 +70,24 @@ fn main() -> u8 {
 fn run(options: Options) {
   // The shop's date may be a day ahead of UTC's.
   tomorrow = time.date(Clock.now() + 24h)
-  items = read_file(options.items, text => input.read_items(text))
+  (suppliers, items) = read_suppliers_and_items(options)
   sales = read_file(options.sales, text => input.read_sales(text, tomorrow))
   warn_of_unlisted(items, sales)
 
   entries = items.map(item => entry_for(item, sales, options))
-  text =
-    report.report(entries, weeks_back(sales.last_date, options.weeks_to_replay()), sales.last_date)
+  summaries = purchasing.summarize(suppliers, entries)
+  replay_from = weeks_back(sales.last_date, options.weeks_to_replay())
+  text = report.report(entries, summaries, replay_from, sales.last_date)
   io.with_stdout(add => add(text)) catch e {
     fail Failure.write_failed("the output is incomplete: {e.text()}")
   }
+}
+
+fn read_suppliers_and_items(options: Options) -> (List<Supplier>, List<Item>) {
+  file =
+    options.suppliers else return ([], read_file(options.items, text => input.read_items(text)))
+  suppliers = read_file(file, text => input.read_suppliers(text))
+  (suppliers.values(), read_file(options.items, text => input.read_supplied_items(text, suppliers)))
 }
 
 fn read_file<T: Owned>(file: cli.File, parse: fn(Str) -> T fails input.InvalidFile) -> T {

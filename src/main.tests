@@ -438,3 +438,50 @@ test "a reader that goes away ends the tool with 141" with scenarios {
     expect process.wait_for_exit(1m) == 141
   })
 }
+
+// Writes the files of a shop with suppliers, and runs the tool on them.
+fn run_with_suppliers(
+  supplier_rows: Str,
+  item_rows: Str,
+  sales_rows: Str,
+  options: Str = "",
+) -> CommandResult {
+  write_file("suppliers", "supplier,order_days,minimum_packs\n{supplier_rows}")
+  write_file("items", "{items.lines()[0]},supplier\n{item_rows}")
+  write_file("sales", "{sales.lines()[0]}\n{sales_rows}")
+  run_command("items sales --suppliers suppliers {options}")
+}
+
+test "tonight's orders are listed by supplier, with no commas in numbers" with scenarios {
+  rows = rows_of("Milk", times(9, "40,yes")) + rows_of("Salt", times(9, "1000,yes"))
+  terms = "Milk,2,12,5,0,0,Dairy\nSalt,0,1,5,0,0,Mine"
+  expected = """
+
+    Orders tonight
+    Supplier  Item  Packs  Units
+    Mine      Salt   7001   7001
+    Dairy     Milk     21    252
+
+    """
+  with_tool(() => {
+    expect run_with_suppliers("Mine,Thu,0\nDairy,Mon Thu,0", terms, rows).stdout.contains(expected)
+    expect run_with_suppliers("Mine,Fri,0\nDairy,Mon,0", terms, rows).stdout
+      .contains("due on Fri\n\nNothing to order tonight.\n\n")
+  })
+}
+
+test "a mistake about a supplier is refused, with its file and line" with scenarios {
+  milk = rows_of("Milk", selling([40]))
+  with_tool(() => {
+    expect run_with_suppliers("Dairy,Mon,0", "Milk,2,12,5,0,0,Diary", milk)
+      == refusal(1, "items: supplier: Diary isn't in the suppliers file, on line 2")
+    expect run_with_suppliers("Dairy,Mon Thu mon,0", "Milk,2,12,5,0,0,Dairy", milk) == refusal(
+      1,
+      "suppliers: order_days: must be one or more of Mon Tue Wed Thu Fri Sat Sun, "
+        + "with spaces between and none twice, on line 2",
+    )
+    expect run_with_suppliers("Dairy,Mon,0\nDairy,Thu,0", "Milk,2,12,5,0,0,Dairy", milk)
+      == refusal(1, "suppliers: Dairy is listed twice, on line 3")
+    expect run_command("items sales --suppliers x") == refusal(2, "\"x\": no such file or folder")
+  })
+}

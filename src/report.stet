@@ -1,26 +1,20 @@
 // Lays out the advice for the buyer.
 import time { Date }
 import unicode
-import ./advice { Advice }
-import ./input { Item }
+import ./advice { Entry }
 import ./order { Order }
+import ./purchasing { Summary }
 
 // Advice that rests on fewer days than this comes with a warning.
 const reliable_days = 28
 
-pub data Entry {
-  item: Item,
-  days_unavailable: Size,
-  days_presumed_out: Size,  // Those with no row, which `--gaps zero` took to be still out.
-  advice: Advice?,
-}
+// There are no summaries unless the buyer gave a suppliers file.
+pub fn report(entries: [Entry], summaries: [Summary], replay_from: Date, last_date: Date) -> Text {
+  var sections: List<Text> = ["Advice from sales up to {last_date}\n" + advice_table(entries)]
+  if not summaries.is_empty() { sections.push(orders_section(summaries)) }
 
-pub fn report(entries: [Entry], replay_from: Date, last_date: Date) -> Text {
-  var sections: List<Text> = [
-    "Advice from sales up to {last_date}\n" + advice_table(entries),
-    "Replay from {replay_from}\n" + replay_table(entries),
-    shortages_section(entries),
-  ]
+  sections.push("Replay from {replay_from}\n" + replay_table(entries))
+  sections.push(shortages_section(entries))
   warnings = entries.filter_map(entry => warning_row(entry))
   if not warnings.is_empty() {
     sections.push("Warnings\n" + unicode.format_table(warnings, []))
@@ -64,6 +58,18 @@ fn describe(order: Order) -> Text {
     :in_days(days) => "in about {days.with_noun("day", "days")}"
     :not_needed => "not needed"
   }
+}
+
+fn orders_section(summaries: [Summary]) -> Text {
+  var rows: List<List<Text>> = [["Supplier", "Item", "Packs", "Units"]]
+  for summary in summaries {
+    for purchase in summary.purchases {
+      rows.push([summary.supplier.name, purchase.item, "{purchase.packs}", "{purchase.units}"])
+    }
+  }
+
+  if rows.size == 1 { return "Nothing to order tonight.\n" }
+  "Orders tonight\n" + unicode.format_table(rows, [:left, :left, :right, :right])
 }
 
 // An item with no days to replay is left out, since a row of zeros would read as no shortages.

@@ -1,4 +1,6 @@
+import ./advice { Advice }
 import ./demand { Demand }
+import ./input { Item }
 import ./replay { Replay, Shortage }
 import ./stretches { Stretches }
 
@@ -23,7 +25,7 @@ fn tea_advice() -> Advice {
 
 fn report_on(name: Str, advice: Advice?) -> Text {
   entry = Entry { item: item(name), days_unavailable: 4, days_presumed_out: 0, advice }
-  report([entry], march(1), march(7))
+  report([entry], [], march(1), march(7))
 }
 
 test "the report has the advice, the replay and each shortage" {
@@ -87,7 +89,7 @@ test "the warnings of a misleading replay or level come last, in order" {
   stretches = Stretches { count: 30, outran: 4 }
   advice = Advice { ..tea_advice(), days_sold_out: 1, days_averaged: 2, stretches }
   entry = Entry { item: item("tea"), days_unavailable: 4, days_presumed_out: 3, advice }
-  expect report([entry], march(1), march(7)).ends_with(
+  expect report([entry], [], march(1), march(7)).ends_with(
     "of the days used; the replay takes average sales for 2 days out; "
       + "taken as out on 3 days with no row, so add a yes row if it was back sooner; "
       + "past sales outran its level in 4 of 30 stretches\n"

@@ -1,0 +1,45 @@
+import ./advice { Advice }
+import ./demand { Demand }
+import ./input { Item }
+import ./order { Order }
+import ./replay { Replay }
+import ./schedule { every_day }
+import ./stretches { Stretches }
+
+fn supplier(name: Name, minimum_packs: Int) -> Supplier {
+  Supplier { name, order_days: every_day, minimum_packs }
+}
+
+// Its packs hold 6. With no order, it has no advice.
+fn entry(name: Name, supplier: Name, order: Order?, replayed: [Size] = []) -> Entry {
+  Entry {
+    item: Item { name, lead_days: 2, pack_size: 6, risk: 5, on_hand: 0, on_order: 0, supplier },
+    days_unavailable: 0,
+    days_presumed_out: 0,
+    advice: order.map(known => Advice {
+      daily: Demand { model: :poisson, mean: 2.0, variance: 2.0 },
+      days_used: 28,
+      days_sold_out: 0,
+      days_averaged: 0,
+      level: 10,
+      order: known,
+      replay: Replay { sold: 0, shortages: [], orders: replayed },
+      stretches: Stretches { count: 0, outran: 0 },
+    }),
+  }
+}
+
+test "each supplier gets its own items that are to be bought now, in order" {
+  entries: List<Entry> = [
+    entry("tea", "Grocer", :now(2, 12)),
+    entry("milk", "Dairy", :now(1, 6)),
+    entry("rice", "Grocer", each<Order?>(:due(:mon, true), :in_days(1), :not_needed, none)),
+    entry("jam", "Grocer", :now(3, 18)),
+  ]
+  suppliers: List<Supplier> = [supplier("Dairy", 9), supplier("Cellar", 9), supplier("Grocer", 9)]
+  expect summarize(suppliers, entries).map(summary => summary.purchases) == [
+    [Purchase { item: "milk", packs: 1, units: 6 }],
+    [],
+    [Purchase { item: "tea", packs: 2, units: 12 }, Purchase { item: "jam", packs: 3, units: 18 }],
+  ]
+}
