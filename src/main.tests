@@ -462,9 +462,15 @@ test "tonight's orders are listed by supplier, with no commas in numbers" with s
     Mine      Salt   7001   7001
     Dairy     Milk     21    252
 
+    Suppliers
+    Supplier  Next order  Packs tonight  Minimum  Under by  Replay orders  Under minimum
+    Mine      tonight              7001  1000000    992999              2              2
+    Dairy     tonight                21        0         0              3              0
+
     """
   with_tool(() => {
-    expect run_with_suppliers("Mine,Thu,0\nDairy,Mon Thu,0", terms, rows).stdout.contains(expected)
+    expect run_with_suppliers("Mine,Thu,1000000\nDairy,Mon Thu,0", terms, rows).stdout
+      .contains(expected)
     expect run_with_suppliers("Mine,Fri,0\nDairy,Mon,0", terms, rows).stdout
       .contains("due on Fri\n\nNothing to order tonight.\n\n")
   })

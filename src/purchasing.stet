@@ -1,4 +1,4 @@
-// Gathers the items' orders by supplier.
+// Gathers the items' orders by supplier. A minimum is only compared with them, and changes none.
 import ./advice { Entry }
 import ./input { Name, Supplier }
 
@@ -7,6 +7,18 @@ pub data Purchase { item: Name, packs: Size, units: Size }
 pub data Summary {
   supplier: Supplier,
   purchases: List<Purchase>,  // What to buy tonight.
+  replay_orders: List<Size>,  // The packs in all, for each date when the replay ordered any.
+}
+
+pub fn Summary.packs_tonight(self) -> Size { @purchases.sum(purchase => purchase.packs) }
+
+// Returns the packs that tonight's order lacks to reach the minimum, or zero if there's no order.
+pub fn Summary.under_by(self) -> Size {
+  if @purchases.is_empty() { 0 } else { max(@supplier.minimum_packs - @packs_tonight(), 0) }
+}
+
+pub fn Summary.replay_orders_under_minimum(self) -> Size {
+  @replay_orders.count(packs => packs < @supplier.minimum_packs)
 }
 
 // Returns a summary for each supplier, in the same order.
@@ -20,7 +32,12 @@ pub fn summarize(suppliers: [Supplier], entries: [Entry]) -> List<Summary> {
   }
 
   purchases = purchases_by_supplier(entries)
-  suppliers.map(supplier => Summary { supplier, purchases: purchases.get(supplier.name) else [] })
+  replayed = replayed_packs_by_supplier(entries)
+  suppliers.map(supplier => Summary {
+    supplier,
+    purchases: purchases.get(supplier.name) else [],
+    replay_orders: (replayed.get(supplier.name) else []).filter(packs => packs > 0).reversed(),
+  })
 }
 
 spec fn advised_purchases(entries: [Entry], supplier: Text) -> [Purchase] {
@@ -43,4 +60,19 @@ fn purchases_by_supplier(entries: [Entry]) -> Map<Text, List<Purchase>> {
   }
 
   purchases
+}
+
+// Returns the packs that the replay ordered on each evening, from tonight backward. That lines up
+// the items' dates, since their replays all end tonight, though a new item's starts later.
+fn replayed_packs_by_supplier(entries: [Entry]) -> Map<Text, List<Size>> {
+  var replayed = Map<Text, List<Size>>()
+  for entry in entries {
+    supplier = entry.item.supplier else continue
+    orders = entry.advice?.replay.orders else continue
+    edit packs = replayed.get_or_insert(supplier, [])
+    packs.grow_to(orders.size, 0)
+    for at, units in orders { packs[orders.size - 1 - at] += units / entry.item.pack_size }
+  }
+
+  replayed
 }

@@ -43,3 +43,24 @@ test "each supplier gets its own items that are to be bought now, in order" {
     [Purchase { item: "tea", packs: 2, units: 12 }, Purchase { item: "jam", packs: 3, units: 18 }],
   ]
 }
+
+test "tonight's order is under the minimum by what it lacks, unless there's no order" {
+  entries: List<Entry> = [entry("tea", "Grocer", :now(2, 12)), entry("jam", "Grocer", :now(3, 18))]
+  (minimum, lacking) = each((0, 0), (4, 0), (5, 0), (6, 1), (1_000_000, 999_995))
+  summaries = summarize([supplier("Grocer", minimum), supplier("Cellar", minimum)], entries)
+  expect summaries.map(summary => (summary.packs_tonight(), summary.under_by()))
+    == [(5, lacking), (0, 0)]
+}
+
+test "a supplier's replayed orders are added up by date, though its items start on different ones" {
+  entries: List<Entry> = [
+    entry("tea", "Grocer", :in_days(1), [12, 0, 6]),
+    entry("milk", "Dairy", :in_days(1), [6, 6, 6, 6, 6]),
+    entry("jam", "Grocer", :in_days(1), [6, 0, 0, 0, 12]),
+    entry("rice", "Grocer", :in_days(1), [6]),
+    entry("figs", "Grocer", none),
+  ]
+  summary = summarize([supplier("Grocer", 2)], entries)[0]
+  expect summary.replay_orders == [1, 2, 4]
+  expect summary.replay_orders_under_minimum() == 1
+}

@@ -4,6 +4,7 @@ import unicode
 import ./advice { Entry }
 import ./order { Order }
 import ./purchasing { Summary }
+import ./schedule { Weekday, weekday_of }
 
 // Advice that rests on fewer days than this comes with a warning.
 const reliable_days = 28
@@ -11,7 +12,10 @@ const reliable_days = 28
 // There are no summaries unless the buyer gave a suppliers file.
 pub fn report(entries: [Entry], summaries: [Summary], replay_from: Date, last_date: Date) -> Text {
   var sections: List<Text> = ["Advice from sales up to {last_date}\n" + advice_table(entries)]
-  if not summaries.is_empty() { sections.push(orders_section(summaries)) }
+  if not summaries.is_empty() {
+    sections.push(orders_section(summaries))
+    sections.push("Suppliers\n" + suppliers_table(summaries, weekday_of(last_date)))
+  }
 
   sections.push("Replay from {replay_from}\n" + replay_table(entries))
   sections.push(shortages_section(entries))
@@ -70,6 +74,30 @@ fn orders_section(summaries: [Summary]) -> Text {
 
   if rows.size == 1 { return "Nothing to order tonight.\n" }
   "Orders tonight\n" + unicode.format_table(rows, [:left, :left, :right, :right])
+}
+
+fn suppliers_table(summaries: [Summary], tonight: Weekday) -> Text {
+  var rows: List<List<Text>> = [
+    [
+      "Supplier", "Next order", "Packs tonight", "Minimum", "Under by", "Replay orders",
+      "Under minimum",
+    ],
+  ]
+  for summary in summaries {
+    supplier = summary.supplier
+    days = supplier.order_days.days_until_next(tonight)
+    rows.push([
+      supplier.name,
+      if days == 0 { "tonight" } else { tonight.plus(days).title },
+      "{summary.packs_tonight()}",
+      "{supplier.minimum_packs}",
+      "{summary.under_by()}",
+      "{summary.replay_orders.size}",
+      "{summary.replay_orders_under_minimum()}",
+    ])
+  }
+
+  unicode.format_table(rows, [:left, :left, :right, :right, :right, :right, :right])
 }
 
 // An item with no days to replay is left out, since a row of zeros would read as no shortages.
