@@ -493,6 +493,21 @@ test "a mistake about a supplier is refused, with its file and line" with scenar
   })
 }
 
+test "a damaged suppliers file gets a report or a message, and never a crash" (
+  position: u16,
+  new_byte: Ascii?,
+) with scenarios {
+  var damaged = copy "supplier,order_days,minimum_packs\nDairy,Mon Thu,10\nFarm,Sun,0\n".bytes
+  index = Int(position) % damaged.size
+  if new_byte is some(byte) { damaged[index] = byte } else { damaged.truncate(index) }
+  with_tool(() => {
+    write_file("items", "{items.lines()[0]},supplier\ntea,4,6,5,3,5,Dairy\njam,1,4,10,9,0,Farm")
+    write_file("suppliers", damaged)
+    outcome = run_command("items sales --suppliers suppliers")
+    expect outcome.exit_code == if outcome.stdout.is_empty() { 1 } else { 0 }
+  })
+}
+
 fn four_weeks_of(week: [Int]) -> List<Text> { selling(List.filled_by(28, at => week[at % 7])) }
 
 // These end on a Thursday.

@@ -11,20 +11,27 @@ LAST_DATE = datetime.date(2026, 6, 30)
 rng = random.Random(1)
 
 
-def levels(shop, day_count, *options):
+def levels(shop, day_count, *options, order_days=None):
     """Returns the level for each item of `shop`, which has its terms and what it sells each day.
 
-    Sales of None are a day out.
+    Sales of None are a day out. With `order_days`, each two items share a supplier that has them.
     """
     dates = [str(LAST_DATE - datetime.timedelta(age)) for age in range(day_count)]
     with open("items.csv", "w") as items, open("sales.csv", "w") as rows:
-        print("item,lead_days,pack_size,risk_percent,on_hand,on_order", file=items)
+        print("item,lead_days,pack_size,risk_percent,on_hand,on_order,supplier", file=items)
         print("item,date,sold,available", file=rows)
         for number, (terms, sold) in enumerate(shop):
-            print(f"item{number}", *terms, sep=",", file=items)
+            print(f"item{number}", *terms, f"supplier{number // 2}", sep=",", file=items)
             for age, date in enumerate(dates):
                 units = sold(age)
                 print(f"item{number},{date},{'0,no' if units is None else f'{units},yes'}", file=rows)
+
+    if order_days:
+        options = [*options, "--suppliers", "suppliers.csv"]
+        with open("suppliers.csv", "w") as suppliers:
+            print("supplier,order_days,minimum_packs", file=suppliers)
+            for number in range(len(shop)):
+                print(f"supplier{number},{order_days},1000000", file=suppliers)
 
     command = [os.environ["PROGRAM"], "items.csv", "sales.csv", *options]
     report = subprocess.check_output(command, text=True, timeout=120)
@@ -44,6 +51,9 @@ def bursts(_age):
 # A year of sales for 3,000 items.
 assert min(levels([((7, 12, 5, 10, 0), sold) for sold in [steady, bursts] * 1500], 364)) > 0
 
+# So many items and suppliers that matching each with each would take too long.
+assert min(levels([((7, 12, 5, 10, 0), steady)] * 100_000, 4, order_days="Tue Fri")) > 0
+
 # The longest history, replayed in full. The third pattern is barely wider than Poisson, and the
 # last is nearly all days out.
 patterns = [
@@ -60,6 +70,8 @@ terms = [
     (0, MOST_SOLD, "0.0001", MOST_STOCK, MOST_STOCK),
 ]
 shop = [(term, sold) for sold, term in itertools.product(patterns, terms)]
-found = levels(shop, 5200 * 7, "--history-weeks", "5200", "--replay-weeks", "5200")
-for strict, loose, quick in zip(found[0::3], found[1::3], found[2::3]):
-    assert strict > loose and strict >= quick > 0, found
+options = "--history-weeks", "5200", "--replay-weeks", "5200"
+for order_days in [None, "Mon"]:
+    found = levels(shop, 5200 * 7, *options, order_days=order_days)
+    for strict, loose, quick in zip(found[0::3], found[1::3], found[2::3]):
+        assert strict > loose and strict >= quick > 0, found

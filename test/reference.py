@@ -7,6 +7,7 @@ fractions, and it moves stock a pack and a day at a time.
 """
 import collections
 import datetime
+import itertools
 import math
 import os
 import random
@@ -18,14 +19,33 @@ from fractions import Fraction
 
 LAST_DATE = datetime.date(2026, 6, 30)
 rng = random.Random(1)
+WEEKDAYS = "Mon Tue Wed Thu Fri Sat Sun".split()
 
-Item = collections.namedtuple("Item", "name lead_days pack_size risk_percent on_hand on_order")
+Supplier = collections.namedtuple("Supplier", "name order_days minimum_packs")
+ANY_EVENING = Supplier("", tuple(WEEKDAYS), 0)
+Item = collections.namedtuple(
+    "Item", "name lead_days pack_size risk_percent on_hand on_order supplier", defaults=[ANY_EVENING]
+)
 Day = collections.namedtuple("Day", "date sold available")
 
 
 def dates(count):
     """Returns this many dates, which end on the last one."""
     return [LAST_DATE - datetime.timedelta(age) for age in reversed(range(count))]
+
+
+def weekday(date, days_later=0):
+    return WEEKDAYS[(date + datetime.timedelta(days_later)).weekday()]
+
+
+def days_until_order(supplier):
+    return min(days for days in range(7) if weekday(LAST_DATE, days) in supplier.order_days)
+
+
+def days_to_cover(item):
+    """Returns the lead time and the most days from one order evening to the next."""
+    evenings = [date for date in dates(14) if weekday(date) in item.supplier.order_days]
+    return item.lead_days + max((b - a).days for a, b in zip(evenings, evenings[1:]))
 
 
 def chances(model, mean, variance):
@@ -91,7 +111,7 @@ def best_model(sales):
 
 
 def reorder_level(item, model, mean, variance):
-    days, above = item.lead_days + 1, 1
+    days, above = days_to_cover(item), 1
     for level, chance in enumerate(chances(model, mean * days, variance * days)):
         above -= chance
         if above <= item.risk_percent / 100:
@@ -122,12 +142,14 @@ def reorder(item, level, average):
     stock, packs, wait = item.on_hand + item.on_order, 0, 0
     while stock + packs * item.pack_size < level:
         packs += 1
+    if packs and weekday(LAST_DATE) not in item.supplier.order_days:
+        return f"due on {weekday(LAST_DATE, days_until_order(item.supplier))}"
     if packs:
         return f"now: buy {with_noun(packs, 'pack')} ({with_noun(packs * item.pack_size, 'unit')})"
     if level == 0:
         return "not needed"
 
-    while stock >= level:
+    while stock >= level or weekday(LAST_DATE, wait) not in item.supplier.order_days:
         stock -= average
         wait += 1
     return f"in about {with_noun(wait, 'day')}"
@@ -150,8 +172,8 @@ def days_to_replay(days, counted, replay_from):
 
 
 def replay(item, level, days):
-    """Returns the count of orders, the units sold, and the units short on each day that had any."""
-    shelf, due, orders, sold, shortages = level, [], 0, 0, {}
+    """Returns the packs ordered by date, the units sold, and the units short by date."""
+    shelf, due, orders, sold, shortages = level, [], collections.Counter(), 0, {}
     for today, day in enumerate(days):
         shelf += due.count(today) * item.pack_size
         due = [morning for morning in due if morning > today]
@@ -160,8 +182,9 @@ def replay(item, level, days):
         sold += min(day.sold, shelf)
         shelf = max(shelf - day.sold, 0)
 
-        orders += shelf + len(due) * item.pack_size < level
-        while shelf + len(due) * item.pack_size < level:
+        can_order = weekday(day.date) in item.supplier.order_days
+        while can_order and shelf + len(due) * item.pack_size < level:
+            orders[day.date] += 1
             due.append(today + item.lead_days + 1)
     return orders, sold, shortages
 
@@ -169,15 +192,19 @@ def replay(item, level, days):
 def stretch_sales(item, counted):
     """Returns the units sold in each stretch."""
     by_date, totals = {day.date: day.sold for day in counted}, []
+    length = days_to_cover(item)
     for first in by_date:
-        stretch = [first + datetime.timedelta(n) for n in range(item.lead_days + 1)]
+        stretch = [first + datetime.timedelta(n) for n in range(length)]
         if all(date in by_date for date in stretch):
             totals.append(sum(by_date[date] for date in stretch))
     return totals
 
 
-def expected_rows(item, days, replay_from, presumed_out):
-    """Yields each of the item's rows in the report, with the first word of its section."""
+def expected_rows(item, days, replay_from, presumed_out, replayed_packs):
+    """Yields each of the item's rows in the report, with the first word of its section.
+
+    It adds the packs that the replay orders on each date to `replayed_packs`.
+    """
     counted = days_that_count(days)
     used, out = len(counted), sum(not day.available for day in days)
     stock = item.on_hand, item.on_order
@@ -195,8 +222,9 @@ def expected_rows(item, days, replay_from, presumed_out):
 
     recent, averaged = days_to_replay(days, counted, replay_from)
     orders, sold, shortages = replay(item, level, recent)
+    replayed_packs.update(orders)
     if recent:
-        yield "Replay", [len(recent), orders, sold, len(shortages), sum(shortages.values())]
+        yield "Replay", [len(recent), len(orders), sold, len(shortages), sum(shortages.values())]
     for date, units in shortages.items():
         yield "Shortages", [date, units]
 
@@ -204,6 +232,7 @@ def expected_rows(item, days, replay_from, presumed_out):
     stretches = stretch_sales(item, counted)
     outran = sum(units > level for units in stretches)
     most_percent = Fraction(str(item.risk_percent)) + 5
+    until_delivery = days_until_order(item.supplier) + item.lead_days
     warnings = [
         (used < 28, f"its level rests on only {with_noun(used, 'day')}"),
         (sold_out, f"demand may be higher, as it sold out on {sold_out} of the days used"),
@@ -219,9 +248,29 @@ def expected_rows(item, days, replay_from, presumed_out):
             len(stretches) >= 28 and Fraction(100 * outran, len(stretches)) > most_percent,
             f"past sales outran its level in {outran} of {len(stretches)} stretches",
         ),
+        (
+            order.startswith("due") and sum(stock) < Fraction(sum(sales), used) * until_delivery,
+            f"may run out before an order on {order[-3:]} could arrive",
+        ),
     ]
     if any(applies for applies, _ in warnings):
         yield "Warnings", ["; ".join(words for applies, words in warnings if applies)]
+
+
+def supplier_rows(supplier, shop, advice_rows, replayed_packs):
+    """Yields each of the supplier's rows in the report, with the first word of its section."""
+    tonight, minimum = 0, supplier.minimum_packs
+    for item, row in zip(shop, advice_rows):
+        if item.supplier == supplier and row[-1].startswith("now"):
+            packs, units = re.findall(r"\d+", row[-1].replace(",", ""))
+            tonight += int(packs)
+            yield "Orders", [item.name, packs, units]
+
+    days = days_until_order(supplier)
+    next_order = weekday(LAST_DATE, days) if days else "tonight"
+    under_by = minimum - tonight if 0 < tonight < minimum else 0
+    under = sum(packs < minimum for packs in replayed_packs.values())
+    yield "Suppliers", [next_order, tonight, minimum, under_by, len(replayed_packs), under]
 
 
 def day_of_sales(kind, size):
@@ -267,12 +316,33 @@ def standing_orders(item_count, weeks):
     return shop
 
 
-def printed_rows(shop, options):
+def made_up_suppliers():
+    """Returns a supplier for each choice of order days."""
+    choices = [days for count in range(1, 8) for days in itertools.combinations(WEEKDAYS, count)]
+    rng.shuffle(choices)
+    return [
+        Supplier(f"supplier{number}", days, rng.choice([0, 1, 2, 5, 20, 100, 10**6]))
+        for number, days in enumerate(choices)
+    ]
+
+
+def supplied_by(suppliers, shop):
+    return {item._replace(supplier=rng.choice(suppliers)): rows for item, rows in shop.items()}
+
+
+def printed_rows(shop, options, suppliers):
     """Runs the program, and returns each section's rows as lists of cells."""
     with open("items.csv", "w") as items:
         print(*Item._fields[1:], "item", sep=",", file=items)
         for item in shop:
-            print(*item[1:], item.name, sep=",", file=items)
+            print(*item[1:-1], item.supplier.name, item.name, sep=",", file=items)
+
+    if suppliers:
+        options = [*options, "--suppliers", "suppliers.csv"]
+        with open("suppliers.csv", "w") as file:
+            print("supplier,order_days,minimum_packs", file=file)
+            for name, days, minimum in suppliers:
+                print(name, " ".join(rng.sample(days, len(days))), minimum, sep=",", file=file)
 
     lines = [
         f"{item.name},{row.date},{row.sold},{'yes' if row.available else 'no'}\n"
@@ -287,22 +357,29 @@ def printed_rows(shop, options):
     sections = {}
     for section in subprocess.check_output(command, text=True).split("\n\n"):
         title, *rows = section.splitlines()
-        cells = [re.split(r"  +", row) for row in rows if not row.startswith("Item  ")]
-        sections[title.split()[0]] = cells
+        body = [row for row in rows if not row.startswith(("Item  ", "Supplier  "))]
+        sections[title.split()[0]] = [re.split(r"  +", row) for row in body]
     return sections
 
 
-def compare(shop, options="", history_weeks=52, replay_weeks=8, gaps=None):
+def compare(shop, options="", history_weeks=52, replay_weeks=8, gaps=None, suppliers=()):
     """Checks one run of the program, and returns its report's rows as one text."""
     expected = collections.defaultdict(list)
+    replayed = collections.defaultdict(collections.Counter)
+    replay_from = dates(7 * replay_weeks)[0]
     for item, rows in shop.items():
         days = history(rows, history_weeks, gaps)
         filled_in = set(days) - set(rows) if gaps == "zero" else []
         presumed_out = sum(not day.available for day in filled_in)
-        for section, cells in expected_rows(item, days, dates(7 * replay_weeks)[0], presumed_out):
+        packs = replayed[item.supplier]
+        for section, cells in expected_rows(item, days, replay_from, presumed_out, packs):
             expected[section].append([item.name, *map(str, cells)])
 
-    printed = printed_rows(shop, options.split())
+    for supplier in suppliers:
+        for section, cells in supplier_rows(supplier, shop, expected["Advice"], replayed[supplier]):
+            expected[section].append([supplier.name, *map(str, cells)])
+
+    printed = printed_rows(shop, options.split(), suppliers)
     assert printed.keys() == expected.keys(), printed.keys()
     for section, rows in expected.items():
         for wanted, got in zip(rows, printed[section]):
@@ -331,3 +408,20 @@ assert ["taken as out" in report for report in reports] == [False, True, False, 
 
 # In a long history, one day can be so far out that its chance is too small for a float.
 compare(standing_orders(40, 260), "--history-weeks 260", 260)
+
+# The last few suppliers have no items. Tonight is each weekday in turn.
+suppliers = made_up_suppliers()
+for _ in WEEKDAYS:
+    LAST_DATE += datetime.timedelta(1)
+    gaps = rng.choice(["zero", "unavailable"])
+    shop = supplied_by(suppliers[:-3], made_up_shop(300, has_gaps=True))
+    report = compare(shop, f"--gaps {gaps}", gaps=gaps, suppliers=suppliers)
+    for words in ["now: buy", "due on", "in about", "may run out", "past sales outran"]:
+        assert words in report, f"a report has no '{words}'"
+
+# A supplier with all seven days only adds two sections, whatever its minimum.
+daily = [Supplier(f"daily{minimum}", tuple(WEEKDAYS), minimum) for minimum in [0, 50, 10**6]]
+shop = supplied_by(daily, made_up_shop(300, has_gaps=False))
+with_them = printed_rows(shop, [], daily)
+del with_them["Orders"], with_them["Suppliers"]
+assert with_them == printed_rows(shop, [], [])
