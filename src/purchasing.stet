@@ -51,8 +51,16 @@ spec fn advised_purchases(entries: [Entry], supplier: Text) -> [Purchase] {
 }
 
 fn purchases_by_supplier(entries: [Entry]) -> Map<Text, List<Purchase>> {
+  claim every name: Text {
+    (result.get(name) else []) == advised_purchases(entries, name)
+  }
+
   var purchases = Map<Text, List<Purchase>>()
-  for entry in entries {
+  for at, entry in entries {
+    invariant every name: Text {
+      (purchases.get(name) else []) == advised_purchases(entries[..at], name)
+    }
+
     supplier = entry.item.supplier else continue
     if entry.advice?.order is some(:now(packs, units)) {
       purchases.get_or_insert(supplier, []).push(Purchase { item: entry.item.name, packs, units })

@@ -58,6 +58,8 @@ spec fn restores_level(
 // The number of these days up to their last order evening, or zero if they have none.
 spec fn through_last_order(days: [Day], order_days: OrderDays) -> Int {
   claim 0 <= result <= days.size
+  claim result == 0 or order_days.has(weekday_of(days[result - 1].date))
+  claim every at in result..days.size { not order_days.has(weekday_of(days[at].date)) }
 
   last = days.last() else return 0
   if order_days.has(weekday_of(last.date)) { return days.size }
@@ -66,6 +68,51 @@ spec fn through_last_order(days: [Day], order_days: OrderDays) -> Int {
 
 spec fn is_consecutive(days: [Day]) -> Bool {
   every at in 0..days.size { epoch_day(days[at].date) == epoch_day(days[0].date) + at }
+}
+
+// Says whether the level covers every stretch from an order evening until the next one's delivery.
+spec fn covers_each_order(days: [Day], level: Int, lead_days: Size, order_days: OrderDays) -> Bool {
+  every today in 0..days.size {
+    since = through_last_order(days[..max(today - lead_days, 0)], order_days)
+    days[since..today + 1].sum(day => Int(day.sold)) <= level
+  }
+}
+
+spec fn covers_each_stretch(days: [Day], level: Int, length: Size) -> Bool {
+  every today in 0..days.size {
+    days[max(today + 1 - length, 0)..today + 1].sum(day => Int(day.sold)) <= level
+  }
+}
+
+proof fn last_order_is_within_the_wait(days: [Day], order_days: OrderDays) {
+  require is_consecutive(days)
+
+  claim days.size - through_last_order(days, order_days) < order_days.wait()
+
+  first = days.size - order_days.wait()
+  if first >= 0 {
+    evening = weekday_of(days[first].date)
+    later = order_days.days_until_next(evening)
+    prove weekday_of(days[first + later].date) == evening.plus(later)
+  }
+}
+
+proof fn stretches_cover_orders(
+  days: [Day],
+  level: Int,
+  lead_days: LeadDays,
+  order_days: OrderDays,
+) {
+  require is_consecutive(days), covers_each_stretch(days, level, lead_days + order_days.wait())
+
+  claim covers_each_order(days, level, lead_days, order_days)
+
+  prove every today in 0..days.size {
+    since = through_last_order(days[..max(today - lead_days, 0)], order_days)
+    days[since..today + 1].sum(day => Int(day.sold)) <= level
+  } by {
+    last_order_is_within_the_wait(days[..max(today - lead_days, 0)], order_days)
+  }
 }
 
 // The shelf starts with just the level on it, and nothing is on its way. A customer who finds it
@@ -102,21 +149,14 @@ pub fn replay(
     <= result.orders.sum() + days[through_last_order(days, order_days)..].sum(day => Int(day.sold))
   claim result.orders.sum() < result.sold + pack_size
 
-  // Nobody is turned away if the level covers every stretch from an order evening until the next
-  // one's delivery.
-  claim if every today in 0..days.size {
-    since = through_last_order(days[..max(today - lead_days, 0)], order_days)
-    days[since..today + 1].sum(day => Int(day.sold)) <= level
-  } {
+  // Nobody is turned away if the level lasts from each order evening until the next one's delivery,
+  // which is never longer than the lead time and the wait.
+  claim if covers_each_order(days, level, lead_days, order_days) { result.shortages.is_empty() }
+  claim if is_consecutive(days)
+      and covers_each_stretch(days, level, lead_days + order_days.wait()) {
     result.shortages.is_empty()
-  }
-
-  // No such stretch is longer than the lead time and the wait.
-  claim if is_consecutive(days) and every today in 0..days.size {
-    since = max(today + 1 - lead_days - order_days.wait(), 0)
-    days[since..today + 1].sum(day => Int(day.sold)) <= level
-  } {
-    result.shortages.is_empty()
+  } by {
+    stretches_cover_orders(days, level, lead_days, order_days)
   }
 
   var on_hand: Size = level, on_order: Size = 0, sold: Size = 0
@@ -134,6 +174,12 @@ pub fn replay(
         sold <= orders[..since].sum() + days[since..today].sum(day => Int(day.sold))
       }
     }
+
+    invariant if covers_each_order(days, level, lead_days, order_days) { shortages.is_empty() }
+
+    spec ordered = through_last_order(days[..max(today - lead_days, 0)], order_days)
+    prove sold <= orders[..ordered].sum() + days[ordered..today].sum(done => Int(done.sold))
+    prove on_hand >= level - days[ordered..today].sum(done => Int(done.sold))
 
     served = min(Int(day.sold), on_hand)
     on_hand -= served

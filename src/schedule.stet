@@ -1,5 +1,5 @@
 // The evenings when a supplier takes orders, and the waits between them.
-import time { Date }
+import time { Date, epoch_day }
 
 pub table Weekday | title: Str {
   mon             | "Mon"
@@ -11,9 +11,18 @@ pub table Weekday | title: Str {
   sun             | "Sun"
 }
 
-pub fn weekday_of(date: Date) -> Weekday { Weekday.all[date.weekday() - 1] }
+pub fn weekday_of(date: Date) -> Weekday {
+  // Days are counted from 1970-01-01, which was a Thursday.
+  claim result == Weekday.thu.plus(epoch_day(date))
 
-pub fn Weekday.plus(self, days: Int) -> Weekday { Weekday.all[(Int(self) + days).floor_mod(7)] }
+  Weekday.all[date.weekday() - 1]
+}
+
+pub fn Weekday.plus(self, days: Int) -> Weekday {
+  claim (Int(self) + days - Int(result)) % 7 == 0
+
+  Weekday.all[(Int(self) + days.floor_mod(7)) % 7]
+}
 
 // The days from one order evening to the next.
 pub type Wait = Int where 1 <= it <= 7
@@ -56,22 +65,40 @@ pub fn OrderDays.days_until_next(self, evening: Weekday) -> Int {
   panic("every week has an order evening")
 }
 
+// Returns the days from tonight to the first order evening that's at least `earliest` days away.
+pub fn OrderDays.first_from(self, tonight: Weekday, earliest: Int) -> Int {
+  claim result >= earliest and @has(tonight.plus(result))
+  claim every sooner in earliest..result { not @has(tonight.plus(sooner)) }
+
+  evening = tonight.plus(earliest)
+  first = earliest + @days_until_next(evening)
+  prove every days in earliest..=first { tonight.plus(days) == evening.plus(days - earliest) }
+
+  first
+}
+
 // Returns the most days from one order evening to the next.
 pub fn OrderDays.wait(self) -> Wait {
-  // No evening is followed by that many without an order evening among them.
-  claim every evening: Weekday {
-    any days in 1..=result { @has(evening.plus(days)) }
+  // Any that many evenings in a row have an order evening among them.
+  claim every evening: Weekday { @days_until_next(evening) < result }
+
+  // After one order evening, the next really is that far off.
+  claim any evening in Weekday.all {
+    @has(evening) and 1 + @days_until_next(evening.plus(1)) == result
   }
 
-  // One order evening really has to wait that long.
-  claim any evening in @weekdays {
-    every days in 1..result { not @has(evening.plus(days)) }
-  }
+  // The evening that's furthest from the next order evening comes just after one.
+  furthest = Weekday.all.max_by(evening => @days_until_next(evening)) else panic("a week has days")
+  spec previous = furthest.plus(-1)
+  prove @days_until_next(previous) <= @days_until_next(furthest)
+  prove @has(previous) and previous.plus(1) == furthest
+  1 + @days_until_next(furthest)
+}
 
-  var longest: Wait = 1
-  for evening in @weekdays {
-    longest = max(longest, 1 + @days_until_next(evening.plus(1)))
-  }
+// With all seven days, in any order, nothing waits for a later evening, and the level covers the
+// lead time and one day more.
+pub proof fn all_seven_days_delay_nothing(order_days: OrderDays, evening: Weekday) {
+  require every weekday: Weekday { order_days.has(weekday) }
 
-  longest
+  claim order_days.days_until_next(evening) == 0 and order_days.wait() == 1
 }
