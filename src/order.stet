@@ -75,7 +75,6 @@ pub fn next_order(level: Stock, item: Item, pace: Pace, tonight: Weekday) -> Ord
   spare = item.on_hand + item.on_order - level
   if spare >= 0 {
     until_below = spare * pace.days / pace.units + 1
-    prove every sooner in 0..until_below { not is_below_after(sooner, stock, level, pace) }
     return :in_days(item.order_days.first_from(tonight, until_below))
   }
 

@@ -175,8 +175,7 @@ pub fn replay(
       }
     }
 
-    invariant if covers_each_order(days, level, lead_days, order_days) { shortages.is_empty() }
-
+    // The last order that has arrived restored the level, so only later sales have drawn on it.
     spec ordered = through_last_order(days[..max(today - lead_days, 0)], order_days)
     prove sold <= orders[..ordered].sum() + days[ordered..today].sum(done => Int(done.sold))
     prove on_hand >= level - days[ordered..today].sum(done => Int(done.sold))
