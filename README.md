@@ -53,6 +53,7 @@ The sales file has a row for each item and day, in any order:
 
 | Option | What it does |
 |-|-|
+| `--suppliers FILE` | Orders from each supplier only on its own days, as below. Without it, any evening will do |
 | `--history-weeks N` | Learns from the last N weeks, 52 by default |
 | `--replay-weeks N` | Replays the last N of those. By default it's 8, or all of them if there are fewer |
 | `--gaps zero` | Takes a day with no row to have had no sales. After a `no` row, the item stays unavailable until its next row, so add a `yes` row for the day when it's back |
@@ -62,10 +63,63 @@ The sales file has a row for each item and day, in any order:
 
 Without `--gaps`, a missing day is an error. The exit code is 1 for a mistake in a file, 2 for a wrong option or an unreadable file, and 3 if output was lost.
 
-## How it decides
-The candidates are a **bell curve** for steady sellers, **Poisson** for customers who come independently, and a negative binomial, shown as **bursty**. Each is given the sales' mean and, apart from Poisson, their variance, and the one with the best AICc is chosen. The level is the least stock that covers the lead time and one more day at the accepted risk.
+## Suppliers
+    tmp/main example/items.csv example/sales.csv --suppliers example/suppliers.csv
 
-The models take days to be independent and alike. They know nothing of weekends, seasons or trends, and don't allow for error in their own estimates. So a level can be far too low, as for an item that sells 1 a day and 12 every 30th day. There's a warning if the item's own history has at least 28 stretches of the lead time and one more day, and the share of them that sold more than the level is over 5 percentage points above the risk.
+```text
+Advice from sales up to 2026-12-31
+Item           Model       Days used  Days out  Per day  Level  On hand  On order  Reorder
+Milk           bell curve         84         0    40.63    258       45        48  now: buy 14 packs (168 units)
+Olive oil      Poisson            77         7     1.58     30       11        12  due on Tue
+Party candles  bursty             84         0     0.36     12        8         0  due on Tue
+
+Orders tonight
+Supplier  Item  Packs  Units
+Dairy     Milk     14    168
+
+Suppliers
+Supplier  Next order  Packs tonight  Minimum  Under by  Replay orders  Under minimum
+Dairy     tonight                14       15         1             16             15
+Grocer    Tue                     0        3         0              8              6
+
+Replay from 2026-11-06
+Item           Days  Orders  Sold  Days short  Units short
+Milk             56      16  2285           0            0
+Olive oil        56       8    94           0            0
+Party candles    56       3    23           0            0
+
+The replay found no shortages.
+
+Warnings
+Olive oil  the replay takes average sales for 7 days out
+```
+
+The suppliers file has a row for each supplier, such as `Dairy,Mon Thu,15`:
+
+| Column | What it holds |
+|-|-|
+| `supplier` | Its name |
+| `order_days` | The evenings when it takes orders: one or more of `Mon Tue Wed Thu Fri Sat Sun`, in any order or case, with spaces between and none twice |
+| `minimum_packs` | Its smallest order over all items, 0 to a million |
+
+The items file then needs a `supplier` column, where each item names a listed supplier, spelled the same. Without `--suppliers`, that column is ignored.
+
+A supplier's **wait** is the most days from one of its order evenings to the next: 7 for `Mon`, 4 for `Mon Thu`, and 1 for all seven, or without `--suppliers`. An item's level covers its lead time and that wait.
+
+**Tonight** is the last date in the sales file. An item that's below its level is bought `now` if tonight is an order evening. Otherwise it's `due` on the next one, with no amount, so ask again then. It gets a warning if its stock on hand and on order is less than its average sales until that evening and over the lead time. `in about N days` counts to an order evening too. The replay orders only on those evenings, but a delivery can come on any day.
+
+| In the Suppliers table | What it shows |
+|-|-|
+| Under by | The packs that tonight's order lacks to reach the minimum, or 0 if there's no order |
+| Replay orders | The dates on which the replay ordered any of the supplier's items |
+| Under minimum | How many of those had fewer packs in all than the minimum |
+
+**A minimum never adds, drops or delays a pack,** tonight or in the replay. It's only reported, and the replay takes an order that's under it to be delivered like any other.
+
+## How it decides
+The candidates are a **bell curve** for steady sellers, **Poisson** for customers who come independently, and a negative binomial, shown as **bursty**. Each is given the sales' mean and, apart from Poisson, their variance, and the one with the best AICc is chosen. The level is the least stock that covers the lead time and the wait at the accepted risk.
+
+The models take days to be independent and alike. They know nothing of weekends, seasons or trends, and don't allow for error in their own estimates. So a level can be far too low, as for an item that sells 1 a day and 12 every 30th day. There's a warning if the item's own history has at least 28 stretches of the lead time and the wait, and the share of them that sold more than the level is over 5 percentage points above the risk.
 
 A day **counts** as demand if the item was available, or if it sold out at more than the average available day. Only those days feed the model.
 
@@ -74,20 +128,23 @@ The replay covers every date from its start, or the item's first row if that's l
 The replay tries the printed level on weeks that it was set from. That flatters it, most of all on a short history, so expect more shortages in the weeks to come.
 
 ## What's proved
-The proofs start from the items and the histories as they were read, and end at each item's advice.
+The proofs start from the suppliers, the items and the histories as they were read, and end at each item's advice and each supplier's purchases.
 
-- **Orders.** An item that gets advice is ordered just when its stock on hand and on order is below its level, and then in the fewest whole packs that reach it. Once that order is on its way, the same level buys nothing more. "In about N days" is the first day when average sales take the stock below the level.
+- **Orders.** An item that gets advice is ordered just when its stock on hand and on order is below its level and tonight is one of its order evenings, and then in the fewest whole packs that reach it. Once that order is on its way, the same level buys nothing more. Below its level on another evening, it's due on the next order evening, and is marked as one that may run out just when its stock is less than its exact average until then and over the lead time. "In about N days" is the first order evening by which average sales have taken the stock below the level.
+- **The wait** is the most days from one order evening to the next. With all seven days it's 1, and no order waits for a later evening.
+- **Tonight's purchases** from a supplier are just what the advice says to buy now of its items, once each and in their order, whatever its minimum.
 - **Gaps.** An item's history has each date of the chosen weeks once, from its first row on, and a day with a row is as it was recorded. A day with no row is refused without `--gaps`. It's only taken to be available under `--gaps zero`, and then just when the row before it says `yes`.
 - **Days that count.** These are the available days, and the unavailable ones that sold more than the average available day, so never an unavailable day with no sales. The model is given just those days, once each. An item gets advice just when it has such a day.
-- **The level.** By the chances that its model gives for the lead time and one more day, an item's level meets its own risk, and one unit less doesn't. If those chances never rise with more stock, no lower level meets it either.
+- **The level.** By the chances that its model gives for the lead time and the wait, an item's level meets its own risk, and one unit less doesn't. If those chances never rise with more stock, no lower level meets it either.
 - **Less risk never lowers the advised level,** given the same model and the same chances, whatever their rounding errors. The model is chosen from the sales alone, and the chances don't depend on the risk. That working them out twice gives the same answers is supposed, and only tested, since it takes calls to C.
 - **The days replayed.** If a recent day counts, the replay has every recent day of the history, in order, and takes none for less than it sold. Otherwise it has none. A day that counts is replayed as it was. Up to any date, the others add up to their number times the exact average of the days that count, rounded up, and so never to less than average demand.
-- **The replay** uses the advised level, and the item's lead time and pack size. Each evening it orders the fewest whole packs that restore the level, counting what's on its way. It reports a shortage just when a day's demand is more than the shelf has, with that date and the difference, so the units sold and short add up to the demand. In all, it orders what it sells and less than a pack more. It's never short if the level covers the demand of every stretch of the lead time and one more day.
+- **The replay** uses the advised level, and the item's lead time, pack size and order days. On each order evening it orders the fewest whole packs that restore the level, counting what's on its way, and on other evenings it orders nothing. It reports a shortage just when a day's demand is more than the shelf has, with that date and the difference, so the units sold and short add up to the demand. In all, it orders less than a pack more than it sells, and no less than it sells minus the demand after its last order evening. Given consecutive dates, it's never short if the level covers the demand of every stretch of the lead time and the wait.
 
 The proofs are about runs that finish, and don't rule out a crash. These are checked on every call: that each model's AICc is finite, that each chance is from 0 to 1, that the tail's continued fraction stays finite, and that the search's upper end is high enough.
 
 ## What's only tested
 - **The C code, the tails and the choice of model,** against known values, plain sums and simulated shops, and on each side of each threshold.
 - **That the chances never rise with more stock,** for up to about a thousand units over a delivery. Rounding can put a larger level slightly off. Near a million, one was found to be a unit too high. Near a billion, one was 14 units too high, and others were too low, with a chance that passed the risk by up to a hundred-thousandth of it.
-- **Reading the files and printing the report,** with its warnings, its counts of days out and of stretches, the replay's default length and the exit codes.
-- **The whole report,** cell by cell, against a plain version in Python. Its shops have sold-out days, gaps, and short and long histories.
+- **Reading the files and printing the report,** with its warnings, its counts of days out and of stretches, the replay's default length and the exit codes. That includes giving each item its supplier's order days.
+- **The numbers in the Suppliers table,** and that a supplier with all seven days leaves the rest of the report as it is without `--suppliers`.
+- **The whole report,** cell by cell, against a plain version in Python. Its shops have sold-out days, gaps, short and long histories, and suppliers with every choice of order days.

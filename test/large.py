@@ -51,7 +51,7 @@ def bursts(_age):
 # A year of sales for 3,000 items.
 assert min(levels([((7, 12, 5, 10, 0), sold) for sold in [steady, bursts] * 1500], 364)) > 0
 
-# So many items and suppliers that matching each with each would take too long.
+# 100,000 items and as many suppliers, half of which have no items.
 assert min(levels([((7, 12, 5, 10, 0), steady)] * 100_000, 4, order_days="Tue Fri")) > 0
 
 # The longest history, replayed in full. The third pattern is barely wider than Poisson, and the

@@ -36,7 +36,11 @@ expect_text err 'the output is incomplete'
 expect_exit 0 "$PROGRAM" --help
 expect_text out usage
 
-# The README shows just what its example prints.
+# The README shows just what its examples print.
 project=$(dirname "$0")/..
 expect_exit 0 "$PROGRAM" "$project/example/items.csv" "$project/example/sales.csv"
-sed -n '/^```text$/,/^```$/p' "$project/README.md" | grep -v '^```' | diff - out
+mv out examples
+expect_exit 0 "$PROGRAM" "$project/example/items.csv" "$project/example/sales.csv" \
+  --suppliers "$project/example/suppliers.csv"
+cat out >> examples
+sed -n '/^```text$/,/^```$/p' "$project/README.md" | grep -v '^```' | diff - examples
