@@ -24,7 +24,9 @@ WEEKDAYS = "Mon Tue Wed Thu Fri Sat Sun".split()
 Supplier = collections.namedtuple("Supplier", "name order_days minimum_packs")
 ANY_EVENING = Supplier("", tuple(WEEKDAYS), 0)
 Item = collections.namedtuple(
-    "Item", "name lead_days pack_size risk_percent on_hand on_order supplier", defaults=[ANY_EVENING]
+    "Item",
+    "name lead_days pack_size risk_percent on_hand on_order supplier",
+    defaults=[ANY_EVENING],
 )
 Day = collections.namedtuple("Day", "date sold available")
 
