@@ -1,5 +1,8 @@
 # Notes
 
+## Open question
+**Should a closed day count as no sales while the item is out of stock?** The `--closed` ticket makes every closed day with no row an ordinary day with no sales. But SPEC.md and rule 3 say that a day when an item was unavailable never counts as zero demand, and the ticket doesn't lift that. An item that was out for its whole history would be judged by its Sundays alone, and be "not needed". So the rule is kept: a closed day with no row is a day out if the day before it was one. The price is that an item which sells out on Saturday and is back on Monday has its Sunday left out of "Per day", and replayed at average sales. A `0,yes` row for that Sunday makes it count.
+
 ## Rules that must always hold
 1. I'm only ever told to buy whole packs: enough to reach the reorder level, and not a pack more.
 2. Stock that's already on its way is counted, so I never buy it twice.
@@ -11,6 +14,8 @@
 8. "Orders tonight" has just what the advice says to buy now, once each, under the right supplier.
 9. A supplier with all seven days leaves its items' advice, replay and warnings as they are without `--suppliers`.
 10. A supplier's minimum never adds, drops or delays a pack, tonight or in the replay.
+11. `--closed` never changes or drops a row of my sales file.
+12. Without `--gaps`, a day that's missing from an item's history on a weekday when I'm open is refused.
 
 ## Other rules
 - A day marked unavailable counts as demand only if it sold more than the average available day, as when a burst empties the shelf. It then counts as what it sold, with a warning. If no day was available, each day that sold anything counts.
@@ -25,11 +30,13 @@
 - With fewer than four days that count, the model is Poisson. With fewer than 28, there's a warning.
 - The bell curve is only considered if the mean is at least twice the standard deviation, and the bursty model if the variance is more than 1% above the mean.
 - A level of zero means that the item is never reordered. If it does sell, there's a warning.
-- Under `--gaps zero`, the warning of days taken as out counts those in the history, even if the `no` row is older. An item with no advice doesn't get it.
+- A closed day with no row stays out after a `no` row, or after an open day that `--gaps unavailable` takes as out, even if that day is older than the history.
+- The warning of days taken as out counts the days out with no row that are closed, or all of them under `--gaps zero`. It counts those in the history, even if the `no` row is older. An item with no advice doesn't get it.
+- `--closed` may name all seven days, and then no missing day is refused.
 - A stretch is any `lead_days` + the wait consecutive dates in the history that all count, whatever weekday it starts on, and stretches overlap.
 - The history and the replay are each from 1 to 5,200 weeks, and asking for a replay longer than the history is refused.
 - These are refused: an item or a supplier that's listed twice, two rows for one item and day, negative sales, a date later than tomorrow in UTC, and a file with no rows.
 - Sales of items that aren't listed are ignored, with a line on standard error.
-- The days in `order_days` may have several spaces between them, but nothing else, not even a tab.
+- The days in `order_days` and `--closed` may have several spaces between them, but nothing else, not even a tab.
 - `available` may also be y, true, t, on or 1, or n, false, f, off or 0, in either case.
 - Headings ignore case, spaces and tabs around a cell are dropped even if it's quoted, and other columns are ignored even if they share a heading. A column that's used is refused if it comes twice.
