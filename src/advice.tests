@@ -1,6 +1,6 @@
 import ./quantities { DailyUnits, Risk }
 import ./replay { Shortage }
-import ./schedule { OrderDays }
+import ./schedule { Weekdays }
 
 const thursday = Date { year: 2026, month: 12, day: 31 }
 
@@ -38,14 +38,14 @@ test "an item is fitted, given a level, ordered and replayed" {
 }
 
 test "the level and the stretches cover the supplier's wait" {
-  item = Item { ..tea(), lead_days: 1, order_days: OrderDays { weekdays: [:mon, :thu] } }
+  item = Item { ..tea(), lead_days: 1, order_days: Weekdays { weekdays: [:mon, :thu] } }
   advice =
     advise(item, days_of([1, 2, 3, 0, 4, 2]), date_of(0), thursday) else panic("there are sales")
   expect advice.level == 15 and advice.stretches == Stretches { count: 2, outran: 0 }
 }
 
 test "an item that can't be ordered tonight is due on its supplier's next evening" {
-  item = Item { ..tea(), order_days: OrderDays { weekdays: [:wed, :sat] } }
+  item = Item { ..tea(), order_days: Weekdays { weekdays: [:wed, :sat] } }
   expect advise(item, days_of([1, 2, 3]), date_of(0), thursday)?.order == :due(:sat, true)
 }
 

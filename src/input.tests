@@ -186,10 +186,10 @@ test "suppliers are read by the same rules as the other files, and keep their or
   expect read_suppliers(text).values() == [
     Supplier {
       name: "Mill, The",
-      order_days: OrderDays { weekdays: [:sun, :thu] },
+      order_days: Weekdays { weekdays: [:sun, :thu] },
       minimum_packs: 1_000_000,
     },
-    Supplier { name: "Dairy", order_days: OrderDays { weekdays: [:mon] }, minimum_packs: 0 },
+    Supplier { name: "Dairy", order_days: Weekdays { weekdays: [:mon] }, minimum_packs: 0 },
   ]
 }
 
@@ -210,7 +210,7 @@ test "each supplier is listed once with a minimum in range, and there's at least
 
 test "an item gets its own supplier's order days" {
   expect supplied_items(" Supplier ,{items_header} Grocer ,tea,3,6,5,1,2")
-    == [Item { ..tea(), supplier: "Grocer", order_days: OrderDays { weekdays: [:tue, :fri] } }]
+    == [Item { ..tea(), supplier: "Grocer", order_days: Weekdays { weekdays: [:tue, :fri] } }]
 }
 
 test "with suppliers, each item names one that's listed, spelled the same" {

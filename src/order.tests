@@ -1,4 +1,4 @@
-import ./schedule { OrderDays }
+import ./schedule { Weekdays }
 
 const five_a_day = Pace { units: 5, days: 1 }
 
@@ -7,7 +7,7 @@ fn stocked(on_hand: Stock, on_order: Stock) -> Item {
   Item { name: "tea", lead_days: 2, pack_size: 12, risk: 5, on_hand, on_order }
 }
 
-fn Item.on_mondays(self) -> Item { Item { ..self, order_days: OrderDays { weekdays: [:mon] } } }
+fn Item.on_mondays(self) -> Item { Item { ..self, order_days: Weekdays { weekdays: [:mon] } } }
 
 test "an order is rounded up to whole packs" {
   expect next_order(50, stocked(13, 0), five_a_day, :thu) == :now(4, 48)

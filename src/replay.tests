@@ -35,7 +35,7 @@ test "stock on its way isn't ordered again" {
 }
 
 test "it orders only on order evenings, and a delivery may come on any day" {
-  expect replay(days_of([2, 2, 2, 2, 2, 2, 2, 2, 2]), 7, 2, 1, OrderDays { weekdays: [:mon, :fri] })
+  expect replay(days_of([2, 2, 2, 2, 2, 2, 2, 2, 2]), 7, 2, 1, Weekdays { weekdays: [:mon, :fri] })
     == Replay {
       sold: 13,
       shortages: [
@@ -55,7 +55,7 @@ test "a level that covers the busiest stretch until a delivery is never short" (
   wanted: List<Few>,
   lead_days: ShortWait,
   pack_size: PackSize,
-  drawn: OrderDays?,
+  drawn: Weekdays?,
 ) {
   order_days = drawn else every_day
   stretches = List.filled_by(
@@ -72,7 +72,7 @@ test "matches a plain model" (
   level: Few,
   lead_days: ShortWait,
   extra: ShortWait,
-  drawn: OrderDays?,
+  drawn: Weekdays?,
 ) {
   order_days = drawn else every_day
   pack_size = extra + 1

@@ -1,4 +1,4 @@
-// The evenings when a supplier takes orders, and the waits between them.
+// Days of the week, and the waits between the evenings when a supplier takes orders.
 import time { Date, epoch_day }
 
 pub table Weekday | title: Str {
@@ -27,16 +27,16 @@ pub fn Weekday.plus(self, days: Int) -> Weekday {
 // The days from one order evening to the next.
 pub type Wait = Int where 1 <= it <= 7
 
-pub data OrderDays { weekdays: List<Weekday> } where not weekdays.is_empty()
+pub data Weekdays { weekdays: List<Weekday> } where not weekdays.is_empty()
 
-OrderDays is Shown {
+Weekdays is Shown {
   fn text(self) -> Text { @weekdays.map(weekday => weekday.title).join(" ") }
 }
 
-pub OrderDays is FromText {
+pub Weekdays is FromText {
   misfit = "must be one or more of Mon Tue Wed Thu Fri Sat Sun, with spaces between and none twice"
 
-  fn read(text: Str) -> OrderDays? {
+  fn read(text: Str) -> Weekdays? {
     var weekdays = List<Weekday>()
     for word in text.split(' ') {
       if word.is_empty() { continue }
@@ -45,16 +45,16 @@ pub OrderDays is FromText {
       weekdays.push(weekday)
     }
 
-    if weekdays.is_empty() { none } else { OrderDays { weekdays } }
+    if weekdays.is_empty() { none } else { Weekdays { weekdays } }
   }
 }
 
-pub const every_day = OrderDays { weekdays: [:mon, :tue, :wed, :thu, :fri, :sat, :sun] }
+pub const every_day = Weekdays { weekdays: [:mon, :tue, :wed, :thu, :fri, :sat, :sun] }
 
-pub fn OrderDays.has(self, evening: Weekday) -> Bool { @weekdays.has(evening) }
+pub fn Weekdays.has(self, evening: Weekday) -> Bool { @weekdays.has(evening) }
 
 // Returns the days to the first order evening on or after this one.
-pub fn OrderDays.days_until_next(self, evening: Weekday) -> Int {
+pub fn Weekdays.days_until_next(self, evening: Weekday) -> Int {
   claim 0 <= result < 7 and @has(evening.plus(result))
   claim every sooner in 0..result { not @has(evening.plus(sooner)) }
 
@@ -66,7 +66,7 @@ pub fn OrderDays.days_until_next(self, evening: Weekday) -> Int {
 }
 
 // Returns the days from tonight to the first order evening that's at least `earliest` days away.
-pub fn OrderDays.first_from(self, tonight: Weekday, earliest: Int) -> Int {
+pub fn Weekdays.first_from(self, tonight: Weekday, earliest: Int) -> Int {
   claim result >= earliest and @has(tonight.plus(result))
   claim every sooner in earliest..result { not @has(tonight.plus(sooner)) }
 
@@ -78,7 +78,7 @@ pub fn OrderDays.first_from(self, tonight: Weekday, earliest: Int) -> Int {
 }
 
 // Returns the most days from one order evening to the next.
-pub fn OrderDays.wait(self) -> Wait {
+pub fn Weekdays.wait(self) -> Wait {
   // Any that many evenings in a row have an order evening among them.
   claim every evening: Weekday { @days_until_next(evening) < result }
 
@@ -97,7 +97,7 @@ pub fn OrderDays.wait(self) -> Wait {
 
 // With all seven days, in any order, nothing waits for a later evening, and the level covers the
 // lead time and one day more.
-pub proof fn all_seven_days_delay_nothing(order_days: OrderDays, evening: Weekday) {
+pub proof fn all_seven_days_delay_nothing(order_days: Weekdays, evening: Weekday) {
   require every weekday: Weekday { order_days.has(weekday) }
 
   claim order_days.days_until_next(evening) == 0 and order_days.wait() == 1

@@ -11,14 +11,14 @@ test "counting days from a weekday agrees with the calendar" (date: Date, days: 
 }
 
 test "the next order evening may be this one, or in the next week" {
-  order_days = OrderDays { weekdays: [:thu, :mon] }
+  order_days = Weekdays { weekdays: [:thu, :mon] }
   expect Weekday.all.map(evening => order_days.days_until_next(evening)) == [0, 2, 1, 0, 3, 2, 1]
 }
 
 test "the wait is the most days from one order evening to the next" {
-  expect OrderDays { weekdays: [each(Weekday.all)] }.wait() == 7
-  expect OrderDays { weekdays: [:mon, :thu] }.wait() == 4
-  expect OrderDays { weekdays: [:sun, :mon] }.wait() == 6
-  expect OrderDays { weekdays: [:fri, :mon, :wed] }.wait() == 3
+  expect Weekdays { weekdays: [each(Weekday.all)] }.wait() == 7
+  expect Weekdays { weekdays: [:mon, :thu] }.wait() == 4
+  expect Weekdays { weekdays: [:sun, :mon] }.wait() == 6
+  expect Weekdays { weekdays: [:fri, :mon, :wed] }.wait() == 3
   expect every_day.wait() == 1
 }
