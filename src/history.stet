@@ -1,11 +1,12 @@
 // An item's sales, and which of its days say something about demand.
 import time { Date, epoch_day }
 import ./quantities { DailyUnits }
+import ./schedule { Weekday, weekday_of }
 
 // `was_available` is false if the item couldn't be bought for any part of the day.
 pub data Day { date: Date, sold: DailyUnits, was_available: Bool }
 
-// What to make of a day that has no record.
+// What to make of a day that has no record, though the shop was open.
 pub type Gaps = refuse | zero | unavailable
 
 pub data RepeatedDay { date: Date }
@@ -48,21 +49,42 @@ spec fn History.is_latest_before(self, record: Day, date: Date) -> Bool {
 }
 
 // Says whether a day is as it was recorded or, if it has no record, as the buyer said to take it.
-// It's only taken to be available under `:zero`, and only if the record before it says so.
-spec fn History.accounts_for(self, day: Day, gaps: Gaps) -> Bool {
+// It's only taken to be available if the record before it says so, and under `:unavailable`, only
+// if the shop has been closed ever since.
+spec fn History.accounts_for(self, day: Day, gaps: Gaps, closed: [Weekday]) -> Bool {
   if @records.get(day.date) is some(record) { return day == record }
 
-  gaps is not :refuse and day.sold == 0 and any _, previous in @records {
-    @is_latest_before(previous, day.date)
-      and day.was_available == (gaps is :zero and previous.was_available)
+  (gaps is not :refuse or closed.has(weekday_of(day.date)))
+    and day.sold == 0
+    and any _, previous in @records {
+      is_taken_as_out = gaps is :unavailable and not stays_closed(previous.date, day.date, closed)
+      @is_latest_before(previous, day.date)
+        and day.was_available == (previous.was_available and not is_taken_as_out)
+    }
+}
+
+spec fn stays_closed(since: Date, through: Date, closed: [Weekday]) -> Bool {
+  every date: Date {
+    if since < date <= through { closed.has(weekday_of(date)) }
   }
 }
 
+spec fn History.lacks_open_day(self, date: Date, closed: [Weekday]) -> Bool {
+  @has_begun_by(date) and not @records.has(date) and not closed.has(weekday_of(date))
+}
+
 // Returns each day from `first` through `last`, in order, but none before the first record, when
-// the item may not have been stocked yet.
-pub fn History.days(self, first: Date, last: Date, gaps: Gaps) -> List<Day> {
+// the item may not have been stocked yet. A day with no record on a `closed` weekday had no sales,
+// and the item was available on it just if it was the day before.
+pub fn History.days(
+  self,
+  first: Date,
+  last: Date,
+  gaps: Gaps,
+  closed: [Weekday] = [],
+) -> List<Day> {
   claim if succeeds {
-    every day in result { @accounts_for(day, gaps) }
+    every day in result { @accounts_for(day, gaps, closed) }
   }
 
   // No day is left out, repeated or out of order.
@@ -74,16 +96,15 @@ pub fn History.days(self, first: Date, last: Date, gaps: Gaps) -> List<Day> {
 
   claim if succeeds { is_in_order(result) }
 
-  // It's refused just when there's a gap, and the buyer hasn't said what that means.
+  // It's refused just when an open day is missing, and the buyer hasn't said what that means.
   claim fails
-    == (gaps is :refuse
-      and any date in first.through(last) { @has_begun_by(date) and not @records.has(date) })
+    == (gaps is :refuse and any date in first.through(last) { @lacks_open_day(date, closed) })
 
   var latest = @records.values().filter(day => day.date < first).max_by(day => day.date)
   var days = List<Day>()
   dates = first.through(last)
   for at, date in dates {
-    invariant every day in days { @accounts_for(day, gaps) }
+    invariant every day in days { @accounts_for(day, gaps, closed) }
     invariant is_in_order(days)
     invariant every day in days {
       epoch_day(first) <= epoch_day(day.date) < epoch_day(first) + at
@@ -105,7 +126,7 @@ pub fn History.days(self, first: Date, last: Date, gaps: Gaps) -> List<Day> {
     }
 
     invariant every done in dates[..at] {
-      if gaps is :refuse and @has_begun_by(done) { @records.has(done) }
+      if gaps is :refuse { not @lacks_open_day(done, closed) }
     }
 
     if @records.get(date) is some(record) {
@@ -113,10 +134,10 @@ pub fn History.days(self, first: Date, last: Date, gaps: Gaps) -> List<Day> {
       days.push(record)
     } else if latest is some(previous) {
       was_available = match gaps {
-        :refuse => fail MissingDay { date }
+        :refuse if not closed.has(weekday_of(date)) => fail MissingDay { date }
         // An empty shelf stays empty until a record says otherwise.
-        :zero => previous.was_available
-        :unavailable => false
+        :refuse | :zero => previous.was_available
+        :unavailable => previous.was_available and is_closed_since(previous.date, date, closed)
       }
 
       days.push(Day { date, sold: 0, was_available })
@@ -124,6 +145,18 @@ pub fn History.days(self, first: Date, last: Date, gaps: Gaps) -> List<Day> {
   }
 
   days
+}
+
+// Says whether the shop is closed on every day after `since`, up to and including `today`.
+fn is_closed_since(since: Date, today: Date, closed: [Weekday]) -> Bool {
+  claim result == stays_closed(since, today, closed)
+
+  // Any earlier weeks have the same weekdays as the last one.
+  for days_ago in 0..min(time.days_between(since, today), 7) {
+    if not closed.has(weekday_of(today).plus(-days_ago)) { return false }
+  }
+
+  true
 }
 
 // The days that count as demand, each as often as it was given and in the same order: those that

@@ -42,6 +42,49 @@ test "gaps can be days with no sales, but not while the shelf is empty" {
   expect history.days(march(5), march(6), :zero) == [out(5, 0), open(6, 1)]
 }
 
+// March 1 and 8 are Sundays.
+test "closed days with no record had no sales, whatever other gaps mean" {
+  history = history_of([open(7, 5), open(10, 6)])
+  gaps = each(Gaps.all)
+  expect history.days(march(1), march(10), gaps, [:sun, :mon])
+    == [open(7, 5), open(8, 0), open(9, 0), open(10, 6)]
+  expect history.days(march(9), march(9), gaps, [:sun, :mon]) == [open(9, 0)]
+}
+
+test "a record on a closed day is kept" {
+  records = [each(open(7, 5), out(7, 0)), each(open(8, 9), open(8, 0), out(8, 2))]
+  expect history_of(records).days(march(7), march(8), each(Gaps.all), [:sun]) == records
+}
+
+test "an open day with no record is still a gap" {
+  history = history_of([open(7, 5)])
+  expect history.days(march(8), march(9), :refuse, [:sun]) fails MissingDay { date }
+    and date == march(9)
+  expect history.days(march(8), march(9), :zero, [:sun]) == [open(8, 0), open(9, 0)]
+  expect history.days(march(8), march(9), :unavailable, [:sun]) == [open(8, 0), out(9, 0)]
+}
+
+test "an empty shelf stays empty while the shop is closed" {
+  history = history_of([out(7, 2), open(10, 6)])
+  gaps = each(Gaps.all)
+  expect history.days(march(7), march(10), gaps, [:sun, :mon])
+    == [out(7, 2), out(8, 0), out(9, 0), open(10, 6)]
+  expect history.days(march(9), march(9), gaps, [:sun, :mon]) == [out(9, 0)]
+}
+
+test "a closed day is out after a gap that's taken as out, even one before the period" {
+  history = history_of([open(6, 5)])
+  expect history.days(march(7), march(8), :unavailable, [:sun]) == [out(7, 0), out(8, 0)]
+  expect history.days(march(8), march(8), :unavailable, [:sun]) == [out(8, 0)]
+  expect history.days(march(8), march(8), each(:refuse, :zero), [:sun]) == [open(8, 0)]
+}
+
+test "one open day in the week is enough for a gap" {
+  history = history_of([open(1, 5)])
+  expect history.days(march(29), march(29), :unavailable, Weekday.all[1..]) == [out(29, 0)]
+  expect history.days(march(29), march(29), each(Gaps.all), Weekday.all) == [open(29, 0)]
+}
+
 test "a day that ran out only counts if it beat the average available day" {
   days = [open(1, 4), out(2, 0), open(3, 0), out(4, 2), out(5, 3)]
   expect demand_days(days) == [open(1, 4), open(3, 0), out(5, 3)]

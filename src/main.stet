@@ -106,7 +106,7 @@ fn warn_of_unlisted(items: [Item], sales: Sales) {
 
 fn entry_for(item: Item, sales: Sales, options: Options) -> Entry {
   // The item's own history is filled in as the buyer asked, over the weeks that they asked for.
-  claim before History.days(filled, first, last, gaps) {
+  claim before History.days(filled, first, last, gaps, _) {
     sales.histories.get(item.name) is some(own)
       and identical(filled, own)
       and first == weeks_back(sales.last_date, options.history_weeks)
