@@ -26,7 +26,7 @@ pub data Advice {
 pub data Entry {
   item: Item,
   days_unavailable: Size,
-  days_presumed_out: Size,  // Those with no row, which `--gaps zero` took to be still out.
+  days_presumed_out: Size,  // Those with no row, which `--gaps zero` or `--closed` took as out.
   advice: Advice?,
 }
 

@@ -12,6 +12,7 @@ import ./input { Item, Sales, Supplier }
 import ./purchasing
 import ./replay
 import ./report
+import ./schedule { Weekday, Weekdays, weekday_of }
 
 // The rules are proved of `entry_for` and `advise`, so nothing may go round them.
 claim never uses advice.advise except [entry_for]
@@ -27,19 +28,26 @@ type Weeks = Int where 1 <= it <= 5200
 // SALES is a CSV file with the columns item, date, sold, available.
 // The suppliers FILE has the columns supplier, order_days, minimum_packs, and ITEMS then needs a
 // supplier column too.
+// DAYS is one or more of Mon Tue Wed Thu Fri Sat Sun, as in --closed "Sun Mon". On those weekdays,
+// a day with no row had no sales, though an item that was out the day before is still out.
 data Options {
   items: cli.File,
   sales: cli.File,
   suppliers: cli.File?,       // a CSV file that says when each supplier takes orders
   history_weeks: Weeks = 52,  // how many weeks of sales to learn from
   replay_weeks: Weeks?,       // how many of those weeks to replay, by default 8 or all if fewer
-  gaps: Gaps = :refuse,       // what a day with no row in SALES means
+  closed: Weekdays?,          // the weekdays when the shop is closed
+  gaps: Gaps = :refuse,       // what an open day with no row in SALES means
 }
   where (replay_weeks else history_weeks) <= history_weeks,
     "--replay-weeks is more than --history-weeks"
 
 Options is cli.Cli {
-  items as "ITEMS", sales as "SALES", suppliers as "--suppliers FILE", gaps as "--gaps"
+  items as "ITEMS",
+  sales as "SALES",
+  suppliers as "--suppliers FILE",
+  closed as "--closed DAYS",
+  gaps as "--gaps"
 }
 
 fn Options.weeks_to_replay(self) -> Weeks {
@@ -47,6 +55,14 @@ fn Options.weeks_to_replay(self) -> Weeks {
   claim if @replay_weeks is some(asked) { result == asked }
 
   @replay_weeks else min(@history_weeks, 8)
+}
+
+fn Options.closed_days(self) -> [Weekday] {
+  claim every day: Weekday {
+    result.has(day) == (@closed is some(asked) and asked.has(day))
+  }
+
+  if @closed is some(asked) { asked.weekdays } else { [] }
 }
 
 // The ways that a run can fail. Each one holds the message for the user.
@@ -106,12 +122,13 @@ fn warn_of_unlisted(items: [Item], sales: Sales) {
 
 fn entry_for(item: Item, sales: Sales, options: Options) -> Entry {
   // The item's own history is filled in as the buyer asked, over the weeks that they asked for.
-  claim before History.days(filled, first, last, gaps, _) {
+  claim before History.days(filled, first, last, gaps, closed) {
     sales.histories.get(item.name) is some(own)
       and identical(filled, own)
       and first == weeks_back(sales.last_date, options.history_weeks)
       and last == sales.last_date
       and gaps == options.gaps
+      and closed == options.closed_days()
   }
 
   // The advice is for that item and just those days, and is passed on unchanged.
@@ -135,7 +152,8 @@ fn entry_for(item: Item, sales: Sales, options: Options) -> Entry {
   history = sales.histories.get(item.name)
     else return Entry { item, days_unavailable: 0, days_presumed_out: 0, advice: none }
   first = weeks_back(sales.last_date, options.history_weeks)
-  days = history.days(first, sales.last_date, options.gaps) catch missing {
+  closed = options.closed_days()
+  days = history.days(first, sales.last_date, options.gaps, closed) catch missing {
     fail Failure.invalid_input(
       "{options.sales.text()}: {item.name} has no row for {missing.date}. "
         + "Say what a missing day means, with --gaps zero or --gaps unavailable"
@@ -147,7 +165,9 @@ fn entry_for(item: Item, sales: Sales, options: Options) -> Entry {
     item,
     days_unavailable: days.count(day => not day.was_available),
     days_presumed_out: days.count(day => {
-      options.gaps is :zero and not day.was_available and not history.has_record(day.date)
+      not day.was_available
+        and (options.gaps is :zero or closed.has(weekday_of(day.date)))
+        and not history.has_record(day.date)
     }),
     advice: advice.advise(item, days, replay_from, sales.last_date),
   }

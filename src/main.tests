@@ -764,3 +764,59 @@ test "a weekly order's shortages and warnings are reported" with scenarios {
       == CommandResult { stdout: expected }
   })
 }
+
+test "--closed takes just what order_days does" with scenarios {
+  message = "--closed must be one or more of Mon Tue Wed Thu Fri Sat Sun, "
+    + "with spaces between and none twice (see --help)"
+  with_tool(() => {
+    for days in ["Sunday", "Sun sun", "Sun,Mon", "Sun\tMon", "7", " ", ""] {
+      expect run_command("items sales --closed '{days}'") == refusal(2, message)
+    }
+
+    // No row is missing, so there's nothing to fill in.
+    usual = run_command("items sales")
+    for days in ["Sun", " mon  SUN ", "Mon Tue Wed Thu Fri Sat Sun"] {
+      expect run_command("items sales --closed '{days}'") == usual
+    }
+
+    expect run_command("--help").stdout.contains("--closed DAYS")
+  })
+}
+
+// Returns four weeks that end on a Thursday, with the same cells on every day but Sunday.
+fn except_sundays(cells: Str) -> List<Text> {
+  List.filled_by(28, at => if at % 7 == 2 { "" } else { "{cells}" })
+}
+
+test "an item that's out isn't judged by the days when the shop is closed" with scenarios {
+  out = except_sundays("0,no")
+  rows = rows_of("Figs", out) + rows_of("Oil", except_sundays("7,yes")[..14] + out[14..])
+  expected = """
+    Advice from sales up to 2026-12-31
+    Item  Model       Days used  Days out  Per day  Level  On hand  On order  Reorder
+    Figs  -                   0        28        -      -        0         0  no advice
+    Oil   bell curve         14        14     6.00     18        0         0  now: buy 3 packs (18 units)
+
+    Replay from 2026-11-06
+    Item  Days  Orders  Sold  Days short  Units short
+    Oil     28      26   168           0            0
+
+    The replay found no shortages.
+
+    Warnings
+    Figs  no day shows its demand, so there's no advice
+    Oil   its level rests on only 14 days; the replay takes average sales for 14 days out; taken as out on 2 days with no row, so add a yes row if it was back sooner
+
+    """
+  options = "--closed Sun --gaps {each(Gaps.all).name}"
+  with_tool(() => expect_report("Figs,1,6,5,0,0\nOil,1,6,5,0,0", rows, options, expected))
+}
+
+test "an item whose rows stop gets no advice from closed days alone" with scenarios {
+  rows = rows_of("tea", selling([9]) + times(40, "")) + rows_of("jam", selling([1]))
+  with_tool(() => {
+    write_file("sales", "item,date,sold,available\n{rows}")
+    expect tea_rows("--closed Sun --gaps unavailable --history-weeks 4")[0]
+      == "tea - 0 28 - - 3 5 no advice"
+  })
+}
