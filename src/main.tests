@@ -820,3 +820,131 @@ test "an item whose rows stop gets no advice from closed days alone" with scenar
       == "tea - 0 28 - - 3 5 no advice"
   })
 }
+
+// Returns days that sell each number in turn, but have no row where their place in the week,
+// counted from the first day, is in `closed`.
+fn trading(count: Size, sold: [Int], closed: [Int]) -> List<Text> {
+  List.filled_by(count, at => if closed.has(at % 7) { "" } else { "{sold[at % sold.size]},yes" })
+}
+
+test "closed Sundays are among the days used, and are replayed as no sales" with scenarios {
+  rows = rows_of("Milk", trading(28, [40, 38, 44, 41, 36], [2]))
+  expected = """
+    Advice from sales up to 2026-12-31
+    Item  Model       Days used  Days out  Per day  Level  On hand  On order  Reorder
+    Milk  bell curve         28         0    34.21    144       45        48  now: buy 5 packs (60 units)
+
+    Replay from 2026-11-06
+    Item  Days  Orders  Sold  Days short  Units short
+    Milk    28      24   958           0            0
+
+    The replay found no shortages.
+
+    """
+  with_tool(() => expect_report("Milk,2,12,5,45,48", rows, "--closed Sun", expected))
+}
+
+test "a row on a closed day is used, and a history still starts at its first row" with scenarios {
+  var milk = trading(28, [40, 38, 44, 41, 36], [2])
+  milk[16] = "55,yes"
+  rows = rows_of("Milk", milk) + rows_of("Tea", trading(11, [2, 1, 3], [6]))
+  expected = """
+    Advice from sales up to 2026-12-31
+    Item  Model       Days used  Days out  Per day  Level  On hand  On order  Reorder
+    Milk  bell curve         28         0    36.18    146       45        48  now: buy 5 packs (60 units)
+    Tea   Poisson            11         0     1.73     11       20         0  in about 6 days
+
+    Replay from 2026-11-06
+    Item  Days  Orders  Sold  Days short  Units short
+    Milk    28      25  1013           0            0
+    Tea     11       4    19           0            0
+
+    The replay found no shortages.
+
+    Warnings
+    Tea  its level rests on only 11 days
+
+    """
+  with_tool(
+    () => expect_report("Milk,2,12,5,45,48\nTea,3,6,5,20,0", rows, "--closed Sun", expected)
+  )
+}
+
+test "a missing open day is still refused, or taken as --gaps says" with scenarios {
+  var tea = trading(18, [2, 1, 3, 4], [6])
+  tea[9] = ""
+  rows = rows_of("Tea", tea)
+  as_out = """
+    Advice from sales up to 2026-12-31
+    Item  Model    Days used  Days out  Per day  Level  On hand  On order  Reorder
+    Tea   Poisson         17         1     2.24     14        5         0  now: buy 2 packs (12 units)
+
+    Replay from 2026-11-06
+    Item  Days  Orders  Sold  Days short  Units short
+    Tea     18       7    41           0            0
+
+    The replay found no shortages.
+
+    Warnings
+    Tea  its level rests on only 17 days; the replay takes average sales for 1 day out
+
+    """
+  as_zero = """
+    Advice from sales up to 2026-12-31
+    Item  Model    Days used  Days out  Per day  Level  On hand  On order  Reorder
+    Tea   Poisson         18         0     2.11     13        5         0  now: buy 2 packs (12 units)
+
+    Replay from 2026-11-06
+    Item  Days  Orders  Sold  Days short  Units short
+    Tea     18       7    38           0            0
+
+    The replay found no shortages.
+
+    Warnings
+    Tea  its level rests on only 18 days
+
+    """
+  with_tool(() => {
+    expect_report("Tea,3,6,5,5,0", rows, "--closed Sun --gaps unavailable", as_out)
+    expect_report("Tea,3,6,5,5,0", rows, "--closed Sun --gaps zero", as_zero)
+    expect run_command("items sales --closed Sun") == refusal(
+      1,
+      "sales: Tea has no row for 2026-12-23. "
+        + "Say what a missing day means, with --gaps zero or --gaps unavailable",
+    )
+  })
+}
+
+test "a history may start on a closed day, and an order may fall on one" with scenarios {
+  rows = rows_of("Flour", trading(19, [6, 5, 7, 8], [5, 6]), 19)
+    + rows_of("Oats", trading(19, [2, 3, 1], [5, 6]), 19)
+  terms = "Flour,5,10,5,20,0,Mill\nOats,1,4,5,30,0,Mill"
+  expected = """
+    Advice from sales up to 2026-12-19
+    Item   Model    Days used  Days out  Per day  Level  On hand  On order  Reorder
+    Flour  bursty          14         0     4.79     77       20         0  due on Mon
+    Oats   Poisson         14         0     1.36     17       30         0  in about 16 days
+
+    Nothing to order tonight.
+
+    Suppliers
+    Supplier  Next order  Packs tonight  Minimum  Under by  Replay orders  Under minimum
+    Mill      Mon                     0        5         0              1              0
+
+    Replay from 2026-12-06
+    Item   Days  Orders  Sold  Days short  Units short
+    Flour    14       1    67           0            0
+    Oats     14       1    19           0            0
+
+    The replay found no shortages.
+
+    Warnings
+    Flour  its level rests on only 14 days; may run out before an order on Mon could arrive
+    Oats   its level rests on only 14 days
+
+    """
+  with_tool(() => {
+    expect run_with_suppliers("Mill,Mon,5", terms, rows, "--closed 'mon SUN' --history-weeks 2")
+      == CommandResult { stdout: expected }
+  })
+}
