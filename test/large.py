@@ -75,3 +75,13 @@ for order_days in [None, "Mon"]:
     found = levels(shop, 5200 * 7, *options, order_days=order_days)
     for strict, loose, quick in zip(found[0::3], found[1::3], found[2::3]):
         assert strict > loose and strict >= quick > 0, found
+
+# A shop that's always closed, where each item's history is all filled in from one ancient row.
+with open("sales.csv", "w") as rows:
+    print(f"item,date,sold,available\nitem0,{LAST_DATE},0,yes", file=rows)
+    for number in range(len(shop)):
+        print(f"item{number},0000-01-01,1,yes", file=rows)
+
+closed = "--closed", "Mon Tue Wed Thu Fri Sat Sun", "--gaps", "unavailable"
+command = [os.environ["PROGRAM"], "items.csv", "sales.csv", *options, *closed]
+assert subprocess.check_output(command, text=True, timeout=120).count("not needed") == len(shop)

@@ -12,6 +12,7 @@ import math
 import os
 import random
 import re
+import shlex
 import statistics
 import subprocess
 from decimal import ROUND_HALF_UP, Decimal
@@ -120,14 +121,15 @@ def reorder_level(item, model, mean, variance):
             return level
 
 
-def history(rows, weeks, gaps):
+def history(rows, weeks, gaps, closed):
     """Fills in every day since the item's first row, and then keeps the last weeks."""
     by_date, days = {row.date: row for row in rows}, []
     for date in dates((LAST_DATE - min(by_date, default=LAST_DATE)).days + 1):
         if date in by_date:
             days.append(by_date[date])
         elif days:
-            days.append(Day(date, 0, gaps == "zero" and days[-1].available))
+            had_no_sales = gaps == "zero" or weekday(date) in closed
+            days.append(Day(date, 0, had_no_sales and days[-1].available))
     return days[-7 * weeks :]
 
 
@@ -332,6 +334,15 @@ def supplied_by(suppliers, shop):
     return {item._replace(supplier=rng.choice(suppliers)): rows for item, rows in shop.items()}
 
 
+def closed_on(closed, shop):
+    """Drops most of the rows on closed weekdays, but none of tonight's."""
+
+    def is_open(date):
+        return weekday(date) not in closed or date == LAST_DATE or rng.random() < 0.1
+
+    return {item: [row for row in rows if is_open(row.date)] for item, rows in shop.items()}
+
+
 def printed_rows(shop, options, suppliers):
     """Runs the program, and returns each section's rows as lists of cells."""
     with open("items.csv", "w") as items:
@@ -364,15 +375,15 @@ def printed_rows(shop, options, suppliers):
     return sections
 
 
-def compare(shop, options="", history_weeks=52, replay_weeks=8, gaps=None, suppliers=()):
+def compare(shop, options="", history_weeks=52, replay_weeks=8, gaps=None, suppliers=(), closed=()):
     """Checks one run of the program, and returns its report's rows as one text."""
     expected = collections.defaultdict(list)
     replayed = collections.defaultdict(collections.Counter)
     replay_from = dates(7 * replay_weeks)[0]
     for item, rows in shop.items():
-        days = history(rows, history_weeks, gaps)
-        filled_in = set(days) - set(rows) if gaps == "zero" else []
-        presumed_out = sum(not day.available for day in filled_in)
+        days = history(rows, history_weeks, gaps, closed)
+        out_with_no_row = [day for day in set(days) - set(rows) if not day.available]
+        presumed_out = sum(gaps == "zero" or weekday(day.date) in closed for day in out_with_no_row)
         packs = replayed[item.supplier]
         for section, cells in expected_rows(item, days, replay_from, presumed_out, packs):
             expected[section].append([item.name, *map(str, cells)])
@@ -381,7 +392,7 @@ def compare(shop, options="", history_weeks=52, replay_weeks=8, gaps=None, suppl
         for section, cells in supplier_rows(supplier, shop, expected["Advice"], replayed[supplier]):
             expected[section].append([supplier.name, *map(str, cells)])
 
-    printed = printed_rows(shop, options.split(), suppliers)
+    printed = printed_rows(shop, shlex.split(options), suppliers)
     assert printed.keys() == expected.keys(), printed.keys()
     for section, rows in expected.items():
         for wanted, got in zip(rows, printed[section]):
@@ -427,3 +438,12 @@ shop = supplied_by(daily, made_up_shop(300, has_gaps=False))
 with_them = printed_rows(shop, [], daily)
 del with_them["Orders"], with_them["Suppliers"]
 assert with_them == printed_rows(shop, [], [])
+
+# The shop is closed on one to seven weekdays, and its history starts on each weekday in turn.
+for count, gaps in itertools.product(range(1, 8), ["refuse", "zero", "unavailable"]):
+    LAST_DATE += datetime.timedelta(1)
+    closed, weeks = rng.sample(WEEKDAYS, count), rng.choice([1, 5, 52])
+    shop = closed_on(closed, supplied_by(suppliers, made_up_shop(150, has_gaps=gaps != "refuse")))
+    options = f"--closed '{' '.join(closed)}' --gaps {gaps} --history-weeks {weeks}"
+    report = compare(shop, options, weeks, min(weeks, 8), gaps, suppliers, closed)
+    assert "taken as out" in report
