@@ -96,6 +96,26 @@ pub fn History.days(
 
   claim if succeeds { is_in_order(result) }
 
+  // No record is changed or dropped, even on a closed day.
+  claim if succeeds {
+    every date, record in @records {
+      if first <= date <= last { result.has(record) }
+    }
+  }
+
+  // Closing the shop neither empties a shelf nor passes an empty one off as no demand.
+  claim if succeeds {
+    every day in result {
+      every eve in result {
+        if closed.has(weekday_of(day.date))
+            and not @records.has(day.date)
+            and epoch_day(eve.date) + 1 == epoch_day(day.date) {
+          day.was_available == eve.was_available
+        }
+      }
+    }
+  }
+
   // It's refused just when an open day is missing, and the buyer hasn't said what that means.
   claim fails
     == (gaps is :refuse and any date in first.through(last) { @lacks_open_day(date, closed) })
@@ -152,8 +172,15 @@ fn is_closed_since(since: Date, today: Date, closed: [Weekday]) -> Bool {
   claim result == stays_closed(since, today, closed)
 
   // Any earlier weeks have the same weekdays as the last one.
+  prove every date: Date {
+    weekday_of(date) == weekday_of(today).plus(-((epoch_day(today) - epoch_day(date)) % 7))
+  }
+
   for days_ago in 0..min(time.days_between(since, today), 7) {
-    if not closed.has(weekday_of(today).plus(-days_ago)) { return false }
+    invariant every done in 0..days_ago { closed.has(weekday_of(today).plus(-done)) }
+
+    date = today.plus_days(-days_ago) else panic("it's between two dates")
+    if not closed.has(weekday_of(date)) { return false }
   }
 
   true
