@@ -56,12 +56,22 @@ The sales file has a row for each item and day, in any order:
 | `--suppliers FILE` | Orders from each supplier only on its own days, as below. Without it, any evening will do |
 | `--history-weeks N` | Learns from the last N weeks, 52 by default |
 | `--replay-weeks N` | Replays the last N of those. By default it's 8, or all of them if there are fewer |
-| `--gaps zero` | Takes a day with no row to have had no sales. After a `no` row, the item stays unavailable until its next row, so add a `yes` row for the day when it's back |
-| `--gaps unavailable` | Takes a day with no row to be one when the item was unavailable |
+| `--closed DAYS` | Names the weekdays when the shop is closed, which then need no rows, as below |
+| `--gaps zero` | Takes an open day with no row to have had no sales. After a `no` row, the item stays unavailable until its next row, so add a `yes` row for the day when it's back |
+| `--gaps unavailable` | Takes an open day with no row to be one when the item was unavailable |
 
 `--gaps zero` can set a level far too high, since the file can't say when an item came back. One that sells out of 12 once a month, with no rows between, is taken to be out on all the other days, and so to sell 12 a day. A warning says how many days with no row were taken as out.
 
-Without `--gaps`, a missing day is an error. The exit code is 1 for a mistake in a file, 2 for a wrong option or an unreadable file, and 3 if output was lost.
+Without `--gaps`, a missing day is an error, unless the shop is closed on that weekday. The exit code is 1 for a mistake in a file, 2 for a wrong option or an unreadable file, and 3 if output was lost.
+
+## Closed days
+    tmp/main items.csv sales.csv --closed "Sun Mon"
+
+The days are one or more of `Mon Tue Wed Thu Fri Sat Sun`, in any order or case, with spaces between and none twice.
+
+On those weekdays, a day with no row is an ordinary day with no sales, with or without `--gaps`. It's among the "Days used", lowers "Per day", can be part of a stretch, and is replayed as 0. A row on a closed weekday is used as it's written. Closed days still count in lead times, waits and `in about N days`, and orders and deliveries can fall on them.
+
+**An item that's out stays out while the shop is closed.** After a `no` row, or an open day that `--gaps unavailable` takes as out, closed days with no row are days out too, with a warning. Otherwise an item that had been out for weeks would look like one that nobody wants. If it was back by then, add a row with `0` and `yes` for the closed day.
 
 ## Suppliers
     tmp/main example/items.csv example/sales.csv --suppliers example/suppliers.csv
@@ -133,7 +143,8 @@ The proofs start from the suppliers, the items and the histories as they were re
 - **Orders.** An item that gets advice is ordered just when its stock on hand and on order is below its level and tonight is one of its order evenings, and then in the fewest whole packs that reach it. Once that order is on its way, the same level buys nothing more. Below its level on another evening, it's due on the next order evening, and is marked as one that may run out just when its stock is less than its exact average until then and over the lead time. "In about N days" is the first order evening by which average sales have taken the stock below the level.
 - **The wait** is the most days from one order evening to the next. With all seven days it's 1, and no order waits for a later evening.
 - **Tonight's purchases** from a supplier are just what the advice says to buy now of its items, once each and in their order, whatever its minimum.
-- **Gaps.** An item's history has each date of the chosen weeks once, from its first row on, and a day with a row is as it was recorded. A day with no row is refused without `--gaps`. It's only taken to be available under `--gaps zero`, and then just when the row before it says `yes`.
+- **Gaps.** An item's history has each date of the chosen weeks once, from its first row on, and a day with a row is as it was recorded, even on a closed weekday. The history is refused just when an open day has no row and there's no `--gaps`. Such a day is only taken to be available under `--gaps zero`, and then just when the row before it says `yes`.
+- **Closed days.** A closed day with no row has no sales. It's available just when the row before it says `yes` and, under `--gaps unavailable`, no open day has been missing since. So within the history, it's out just when the day before it is.
 - **Days that count.** These are the available days, and the unavailable ones that sold more than the average available day, so never an unavailable day with no sales. The model is given just those days, once each. An item gets advice just when it has such a day.
 - **The level.** By the chances that its model gives for the lead time and the wait, an item's level meets its own risk, and one unit less doesn't. If those chances never rise with more stock, no lower level meets it either.
 - **Less risk never lowers the advised level,** given the same model and the same chances, whatever their rounding errors. The model is chosen from the sales alone, and the chances don't depend on the risk. That working them out twice gives the same answers is supposed, and only tested, since it takes calls to C.
@@ -145,6 +156,6 @@ The proofs are about runs that finish, and don't rule out a crash. These are che
 ## What's only tested
 - **The C code, the tails and the choice of model,** against known values, plain sums and simulated shops, and on each side of each threshold.
 - **That the chances never rise with more stock,** for up to about a thousand units over a delivery. Rounding can put a larger level slightly off. Near a million, one was found to be a unit too high. Near a billion, one was 14 units too high, and others were too low, with a chance that passed the risk by up to a hundred-thousandth of it.
-- **Reading the files and printing the report,** with its warnings, its counts of days out and of stretches, the replay's default length and the exit codes. That includes giving each item its supplier's order days.
+- **Reading the files and printing the report,** with its warnings, its counts of days out and of stretches, the replay's default length and the exit codes. That includes giving each item its supplier's order days, and reading the days in `--closed`.
 - **The numbers in the Suppliers table,** and that a supplier with all seven days leaves the rest of the report as it is without `--suppliers`.
-- **The whole report,** cell by cell, against a plain version in Python. Its shops have sold-out days, gaps, short and long histories, and suppliers with every choice of order days.
+- **The whole report,** cell by cell, against a plain version in Python. Its shops have sold-out days, gaps, closed days, short and long histories, and suppliers with every choice of order days.
