@@ -138,24 +138,27 @@ The replay covers every date from its start, or the item's first row if that's l
 The replay tries the printed level on weeks that it was set from. That flatters it, most of all on a short history, so expect more shortages in the weeks to come.
 
 ## What's proved
-The proofs start from the suppliers, the items and the histories as they were read, and end at each item's advice and each supplier's purchases.
+The proofs start from the files as they were read, and end at each item's advice and each supplier's purchases. Reading, fitting the model and printing are only tested. Nothing proves that a model suits an item's real sales.
 
-- **Orders.** An item that gets advice is ordered just when its stock on hand and on order is below its level and tonight is one of its order evenings, and then in the fewest whole packs that reach it. Once that order is on its way, the same level buys nothing more. Below its level on another evening, it's due on the next order evening, and is marked as one that may run out just when its stock is less than its exact average until then and over the lead time. "In about N days" is the first order evening by which average sales have taken the stock below the level.
+- **Orders.** An item that gets advice is ordered just when its stock on hand and on order is below its level and tonight is one of its order evenings. It gets the fewest whole packs that reach the level. Once that order is on its way, the same level buys nothing more.
+- **Later orders.** An item that's below its level on another evening is due on the next order evening. It "may run out" just when its stock is less than its average sales until then and over the lead time. "In about N days" is the first order evening by which average sales have taken the stock below the level.
 - **The wait** is the most days from one order evening to the next. With all seven days it's 1, and no order waits for a later evening.
 - **Tonight's purchases** from a supplier are just what the advice says to buy now of its items, once each and in their order, whatever its minimum.
-- **Gaps.** An item's history has each date of the chosen weeks once, from its first row on, and a day with a row is as it was recorded, even on a closed weekday. The history is refused just when an open day has no row and there's no `--gaps`. Such a day is only taken to be available under `--gaps zero`, and then just when the row before it says `yes`.
-- **Closed days.** A closed day with no row has no sales. It's available just when the row before it says `yes` and, under `--gaps unavailable`, no open day has been missing since. So within the history, it's out just when the day before it is.
+- **The history** has each date of the chosen weeks once, from the item's first row on. A day with a row is as it was written, even on a closed weekday.
+- **Gaps.** A history is refused just when one of its open days has no row and there's no `--gaps`. An item with no rows at all isn't refused, but gets no advice. With `--gaps`, a missing open day is taken as out, unless it's `--gaps zero` and the row before it says `yes`.
+- **Closed days.** A closed day with no row is an available day with no sales, unless the item was out the day before. Then it's a day out too, so it doesn't count, and **it's replayed at average sales though the shop was closed.**
 - **Days that count.** These are the available days, and the unavailable ones that sold more than the average available day, so never an unavailable day with no sales. The model is given just those days, once each. An item gets advice just when it has such a day.
 - **The level.** By the chances that its model gives for the lead time and the wait, an item's level meets its own risk, and one unit less doesn't. If those chances never rise with more stock, no lower level meets it either.
-- **Less risk never lowers the advised level,** given the same model and the same chances, whatever their rounding errors. The model is chosen from the sales alone, and the chances don't depend on the risk. That working them out twice gives the same answers is supposed, and only tested, since it takes calls to C.
-- **The days replayed.** If a recent day counts, the replay has every recent day of the history, in order, and takes none for less than it sold. Otherwise it has none. A day that counts is replayed as it was. Up to any date, the others add up to their number times the exact average of the days that count, rounded up, and so never to less than average demand.
-- **The replay** uses the advised level, and the item's lead time, pack size and order days. On each order evening it orders the fewest whole packs that restore the level, counting what's on its way, and on other evenings it orders nothing. It reports a shortage just when a day's demand is more than the shelf has, with that date and the difference, so the units sold and short add up to the demand. In all, it orders less than a pack more than it sells, and no less than it sells minus the demand after its last order evening. Given consecutive dates, it's never short if the level covers the demand of every stretch of the lead time and the wait.
+- **Less risk never lowers the advised level,** whatever the rounding errors in the chances. The proof supposes that the same sales give the same model and chances each time. That part is only tested, since it calls C.
+- **The days replayed.** If any day in the replay's weeks counts, every day of the history in those weeks is replayed, in order, and none at less than it sold. Otherwise the item isn't replayed. A day that counts is replayed as it was. Up to any date, the others add up to their number times the exact average of the days that count, rounded up.
+- **The replay's orders.** It starts with the advised level on the shelf, and uses the item's lead time, pack size and order days. On each order evening it orders the fewest whole packs that restore the level, counting what's on its way, and on other evenings it orders nothing. Its orders add up to less than its sales plus one pack, and to at least its sales less the demand after its last order evening.
+- **The replay's shortages.** It reports one just when a day's demand is more than the shelf has, with that date and the difference, so the units sold and short add up to the demand. It's never short if the level covers every run of replayed days that's no longer than the lead time and the wait. That includes the days out, at their average sales.
 
 The proofs are about runs that finish, and don't rule out a crash. These are checked on every call: that each model's AICc is finite, that each chance is from 0 to 1, that the tail's continued fraction stays finite, and that the search's upper end is high enough.
 
 ## What's only tested
-- **The C code, the tails and the choice of model,** against known values, plain sums and simulated shops, and on each side of each threshold.
+- **The C code, the tails and the choice of model,** with its mean and variance, against known values, plain sums and simulated shops, and on each side of each threshold.
 - **That the chances never rise with more stock,** for up to about a thousand units over a delivery. Rounding can put a larger level slightly off. Near a million, one was found to be a unit too high. Near a billion, one was 14 units too high, and others were too low, with a chance that passed the risk by up to a hundred-thousandth of it.
-- **Reading the files and printing the report,** with its warnings, its counts of days out and of stretches, the replay's default length and the exit codes. That includes giving each item its supplier's order days, and reading the days in `--closed`.
+- **Reading the files and printing the report,** with its warnings, its counts of days out and of stretches, the replay's default length and the exit codes. That includes finding tonight's date, giving each item its supplier's order days, and reading the days in `--closed`.
 - **The numbers in the Suppliers table,** and that a supplier with all seven days leaves the rest of the report as it is without `--suppliers`.
 - **The whole report,** cell by cell, against a plain version in Python. Its shops have sold-out days, gaps, closed days, short and long histories, and suppliers with every choice of order days.
