@@ -922,7 +922,7 @@ test "a history may start on a closed day, and an order may fall on one" with sc
   expected = """
     Advice from sales up to 2026-12-19
     Item   Model    Days used  Days out  Per day  Level  On hand  On order  Reorder
-    Flour  bursty          14         0     4.79     77       20         0  due on Mon
+    Flour  bursty          14         0     4.79     77       20         0  due on Mon: buy 6 packs (60 units)
     Oats   Poisson         14         0     1.36     17       30         0  in about 16 days
 
     Nothing to order tonight.
@@ -945,6 +945,100 @@ test "a history may start on a closed day, and an order may fall on one" with sc
     """
   with_tool(() => {
     expect run_with_suppliers("Mill,Mon,5", terms, rows, "--closed 'mon SUN' --history-weeks 2")
+      == CommandResult { stdout: expected }
+  })
+}
+
+// Returns an item's rows from Saturday 2026-11-21 to this day of December, with none on Sundays.
+fn six_days_a_week(name: Str, sold: Int, last_day: Int) -> Text {
+  rows_of(name, trading(10 + last_day, [sold], [1]), last_day)
+}
+
+test "an order that's due on a closed Sunday gets its amount on Saturday" with scenarios {
+  rows = six_days_a_week("Milk", 40, 26)
+    + six_days_a_week("Eggs", 10, 26)
+    + six_days_a_week("Cream", 10, 26)
+    + six_days_a_week("Rice", 2, 26)
+    + six_days_a_week("Buns", 10, 26)
+  terms = """
+    Milk,1,12,5,0,0,Dairy
+    Eggs,1,6,5,33,18,Farm
+    Cream,1,6,5,200,0,Dairy
+    Rice,1,6,5,5,0,Grocer
+    Buns,1,5,5,20,0,Baker
+    """
+  suppliers = "Dairy,Sun,2\nFarm,Wed Sun,2\nGrocer,Mon,2\nBaker,Sat Sun,2"
+  expected = """
+    Advice from sales up to 2026-12-26
+    Item   Model       Days used  Days out  Per day  Level  On hand  On order  Reorder
+    Milk   bell curve         28         0    34.29    341        0         0  due on Sun: buy 29 packs (348 units)
+    Eggs   bell curve         28         0     8.57     56       33        18  due on Sun: buy 1 pack (6 units)
+    Cream  bell curve         28         0     8.57     85      200         0  in about 15 days
+    Rice   bell curve         28         0     1.71     17        5         0  due on Mon
+    Buns   bell curve         28         0     8.57     76       20         0  now: buy 12 packs (60 units)
+
+    Orders tonight
+    Supplier  Item  Packs  Units
+    Baker     Buns     12     60
+
+    Suppliers
+    Supplier  Next order  Packs tonight  Minimum  Under by  Replay orders  Under minimum
+    Dairy     Sun                     0        2         0              3              0
+    Farm      Sun                     0        2         0              7              0
+    Grocer    Mon                     0        2         0              4              1
+    Baker     tonight                12        2         0              4              0
+
+    Replay from 2026-11-29
+    Item   Days  Orders  Sold  Days short  Units short
+    Milk     28       3   960           0            0
+    Eggs     28       7   240           0            0
+    Cream    28       3   240           0            0
+    Rice     28       4    48           0            0
+    Buns     28       4   240           0            0
+
+    The replay found no shortages.
+
+    Warnings
+    Milk  may run out before an order on Sun could arrive
+    Rice  may run out before an order on Mon could arrive
+
+    """
+  with_tool(() => {
+    expect run_with_suppliers(suppliers, terms, rows, "--closed Sun --history-weeks 4")
+      == CommandResult { stdout: expected }
+  })
+}
+
+test "an order gets no amount while there's an open day to come" with scenarios {
+  rows = six_days_a_week("Milk", 40, 25) + six_days_a_week("Buns", 10, 25)
+  terms = "Milk,1,12,5,0,0,Dairy\nBuns,1,5,5,20,0,Baker"
+  suppliers = "Dairy,Sun,2\nBaker,Sat Sun,2"
+  expected = """
+    Advice from sales up to 2026-12-25
+    Item  Model       Days used  Days out  Per day  Level  On hand  On order  Reorder
+    Milk  bell curve         28         0    34.29    341        0         0  due on Sun
+    Buns  bell curve         28         0     8.57     76       20         0  due on Sat
+
+    Nothing to order tonight.
+
+    Suppliers
+    Supplier  Next order  Packs tonight  Minimum  Under by  Replay orders  Under minimum
+    Dairy     Sun                     0        2         0              4              0
+    Baker     Sat                     0        2         0              4              0
+
+    Replay from 2026-11-28
+    Item  Days  Orders  Sold  Days short  Units short
+    Milk    28       4   960           0            0
+    Buns    28       4   240           0            0
+
+    The replay found no shortages.
+
+    Warnings
+    Milk  may run out before an order on Sun could arrive
+
+    """
+  with_tool(() => {
+    expect run_with_suppliers(suppliers, terms, rows, "--closed Sun --history-weeks 4")
       == CommandResult { stdout: expected }
   })
 }
