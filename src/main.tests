@@ -1042,3 +1042,57 @@ test "an order gets no amount while there's an open day to come" with scenarios 
       == CommandResult { stdout: expected }
   })
 }
+
+// Returns the level in tea's advice, and the evening and the units of any amount that it gives.
+fn read_advice(outcome: CommandResult, tonight: Weekday) -> (Int, (Weekday, Int)?) {
+  words = outcome.stdout.lines()[2].replace("bell curve", "bell").words().map(word => "{word}")
+  level = words[5].to_int() else panic("tea has a level")
+  at = words.find("buy") else return (level, none)
+  units = words[at + 3].trim_prefix("(").to_int() else panic("the units follow the packs")
+  evening = Weekday.from_name(words[at - 1].trim_suffix(":").lower_ascii()) else tonight
+  (level, (evening, units))
+}
+
+// The buyer sells 10 on each open day, asks that night, and buys just what they were last told to.
+// They also trade on the first day, since the shop may be closed on all seven.
+test "asking after each open day gives the amount for every order evening, and for no other" (
+  closed: Weekdays,
+  order_days: Weekdays,
+  start: Weekday,
+  first_stock: u8,
+) with scenarios {
+  closed_text = Weekdays { weekdays: Weekday.all.filter(day => closed.has(day)) }
+  order_text = Weekdays { weekdays: Weekday.all.filter(day => order_days.has(day)) }
+  with_tool(() => {
+    var days = times(7, "10,yes"), stock = Int(first_stock), level = 0
+    var told: (Weekday, Int)? = none
+    for later in 0..8 {
+      tonight = start.plus(later)
+      if later > 0 and closed.has(tonight) {
+        days.push("")
+      } else {
+        expect told is none  // Today's sales would have made an earlier amount too small.
+        days.push("10,yes")
+        stock = max(stock - 10, 0)
+        outcome = run_with_suppliers(
+          "Grocer,{order_text},0",
+          "tea,1,6,5,{stock},0,Grocer",
+          rows_of("tea", days, 14 + Int(start) + later),  // The 14th is a Monday.
+          "--closed '{closed_text}'",
+        )
+        (level, told) = read_advice(outcome, tonight)
+      }
+
+      if order_days.has(tonight) {
+        if told is some((evening, units)) {
+          expect evening == tonight and units > 0 and units % 6 == 0
+          stock += units
+          expect stock < level + 6
+        }
+
+        expect stock >= level
+        told = none
+      }
+    }
+  })
+}

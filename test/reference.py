@@ -142,14 +142,16 @@ def with_noun(count, noun):
     return f"{count:,} {noun}{'' if count == 1 else 's'}"
 
 
-def reorder(item, level, average):
+def reorder(item, level, average, closed):
     stock, packs, wait = item.on_hand + item.on_order, 0, 0
     while stock + packs * item.pack_size < level:
         packs += 1
+    amount = f"buy {with_noun(packs, 'pack')} ({with_noun(packs * item.pack_size, 'unit')})"
     if packs and weekday(LAST_DATE) not in item.supplier.order_days:
-        return f"due on {weekday(LAST_DATE, days_until_order(item.supplier))}"
+        to_come = [weekday(LAST_DATE, n + 1) for n in range(days_until_order(item.supplier))]
+        return f"due on {to_come[-1]}" + (f": {amount}" if set(to_come) <= set(closed) else "")
     if packs:
-        return f"now: buy {with_noun(packs, 'pack')} ({with_noun(packs * item.pack_size, 'unit')})"
+        return f"now: {amount}"
     if level == 0:
         return "not needed"
 
@@ -204,7 +206,7 @@ def stretch_sales(item, counted):
     return totals
 
 
-def expected_rows(item, days, replay_from, presumed_out, replayed_packs):
+def expected_rows(item, days, closed, replay_from, presumed_out, replayed_packs):
     """Yields each of the item's rows in the report, with the first word of its section.
 
     It adds the packs that the replay orders on each date to `replayed_packs`.
@@ -220,7 +222,7 @@ def expected_rows(item, days, replay_from, presumed_out, replayed_packs):
     sales = [day.sold for day in counted]
     model, mean, variance = best_model(sales)
     level = reorder_level(item, model, mean, variance)
-    order = reorder(item, level, Fraction(sum(sales), used))
+    order = reorder(item, level, Fraction(sum(sales), used), closed)
     per_day = Decimal(mean).quantize(Decimal("0.01"), ROUND_HALF_UP)
     yield "Advice", [model, used, out, per_day, level, *stock, order]
 
@@ -254,7 +256,7 @@ def expected_rows(item, days, replay_from, presumed_out, replayed_packs):
         ),
         (
             order.startswith("due") and sum(stock) < Fraction(sum(sales), used) * until_delivery,
-            f"may run out before an order on {order[-3:]} could arrive",
+            f"may run out before an order on {order[7:10]} could arrive",
         ),
     ]
     if any(applies for applies, _ in warnings):
@@ -385,7 +387,7 @@ def compare(shop, options="", history_weeks=52, replay_weeks=8, gaps=None, suppl
         out_with_no_row = [day for day in set(days) - set(rows) if not day.available]
         presumed_out = sum(gaps == "zero" or weekday(day.date) in closed for day in out_with_no_row)
         packs = replayed[item.supplier]
-        for section, cells in expected_rows(item, days, replay_from, presumed_out, packs):
+        for section, cells in expected_rows(item, days, closed, replay_from, presumed_out, packs):
             expected[section].append([item.name, *map(str, cells)])
 
     for supplier in suppliers:
@@ -440,6 +442,7 @@ del with_them["Orders"], with_them["Suppliers"]
 assert with_them == printed_rows(shop, [], [])
 
 # The shop is closed on one to seven weekdays, and its history starts on each weekday in turn.
+reports = []
 for count, gaps in itertools.product(range(1, 8), ["refuse", "zero", "unavailable"]):
     LAST_DATE += datetime.timedelta(1)
     closed, weeks = rng.sample(WEEKDAYS, count), rng.choice([1, 5, 52])
@@ -447,3 +450,7 @@ for count, gaps in itertools.product(range(1, 8), ["refuse", "zero", "unavailabl
     options = f"--closed '{' '.join(closed)}' --gaps {gaps} --history-weeks {weeks}"
     report = compare(shop, options, weeks, min(weeks, 8), gaps, suppliers, closed)
     assert "taken as out" in report
+    reports.append(report)
+
+for words in [r"due on \w+'", r"due on \w+: buy"]:
+    assert any(re.search(words, report) for report in reports), f"no report has '{words}'"
