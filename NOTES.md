@@ -16,6 +16,7 @@
 10. A supplier's minimum never adds, drops or delays a pack, tonight or in the replay.
 11. `--closed` never changes or drops a row of my sales file.
 12. Without `--gaps`, a day that's missing from an item's history on a weekday when I'm open is refused.
+13. If I ask after each open day, I'm told how much to buy for every order evening when an item is below its level, even if I'm closed then.
 
 ## Other rules
 - A day marked unavailable counts as demand only if it sold more than the average available day, as when a burst empties the shelf. It then counts as what it sold, with a warning. If no day was available, each day that sold anything counts.

@@ -116,7 +116,7 @@ The items file then needs a `supplier` column, where each item names a listed su
 
 A supplier's **wait** is the most days from one of its order evenings to the next: 7 for `Mon`, 4 for `Mon Thu`, and 1 for all seven, or without `--suppliers`. An item's level covers its lead time and that wait.
 
-**Tonight** is the last date in the sales file. An item that's below its level is bought `now` if tonight is an order evening. Otherwise it's `due` on the next one, with no amount, so ask again then. It gets a warning if its stock on hand and on order is less than its average sales until that evening and over the lead time. `in about N days` counts to an order evening too. The replay orders only on those evenings, but a delivery can come on any day.
+**Tonight** is the last date in the sales file. An item that's below its level is bought `now` if tonight is an order evening. Otherwise it's `due` on the next one, with no amount, so ask again then. But if every day after tonight through that evening is a `--closed` weekday, there will be no more sales to ask with, so it gets its amount now, as in `due on Sun: buy 29 packs (348 units)`. That isn't among "Orders tonight", or in the Suppliers table. An item that's due gets a warning if its stock on hand and on order is less than its average sales until that evening and over the lead time. `in about N days` counts to an order evening too. The replay orders only on those evenings, but a delivery can come on any day.
 
 | In the Suppliers table | What it shows |
 |-|-|
@@ -141,7 +141,7 @@ The replay tries the printed level on weeks that it was set from. That flatters 
 The proofs start from the files as they were read, and end at each item's advice and each supplier's purchases. Reading, fitting the model and printing are only tested. Nothing proves that a model suits an item's real sales.
 
 - **Orders.** An item that gets advice is ordered just when its stock on hand and on order is below its level and tonight is one of its order evenings. It gets the fewest whole packs that reach the level. Once that order is on its way, the same level buys nothing more.
-- **Later orders.** An item that's below its level on another evening is due on the next order evening. It "may run out" just when its stock is less than its average sales until then and over the lead time. "In about N days" is the first order evening by which average sales have taken the stock below the level.
+- **Later orders.** An item that's below its level on another evening is due on the next order evening. It gets an amount just when the shop is closed from tomorrow through that evening, and that too is the fewest whole packs that reach the level. It "may run out" just when its stock is less than its average sales until then and over the lead time. "In about N days" is the first order evening by which average sales have taken the stock below the level.
 - **The wait** is the most days from one order evening to the next. With all seven days it's 1, and no order waits for a later evening.
 - **Tonight's purchases** from a supplier are just what the advice says to buy now of its items, once each and in their order, whatever its minimum.
 - **The history** has each date of the chosen weeks once, from the item's first row on. A day with a row is as it was written, even on a closed weekday.
@@ -160,5 +160,6 @@ The proofs are about runs that finish, and don't rule out a crash. These are che
 - **The C code, the tails and the choice of model,** with its mean and variance, against known values, plain sums and simulated shops, and on each side of each threshold.
 - **That the chances never rise with more stock,** for up to about a thousand units over a delivery. Rounding can put a larger level slightly off. Near a million, one was found to be a unit too high. Near a billion, one was 14 units too high, and others were too low, with a chance that passed the risk by up to a hundred-thousandth of it.
 - **Reading the files and printing the report,** with its warnings, its counts of days out and of stretches, the replay's default length and the exit codes. That includes finding tonight's date, giving each item its supplier's order days, and reading the days in `--closed`.
+- **That a buyer who asks after each open day** is told the amount for every order evening, by following the advice for eight days.
 - **The numbers in the Suppliers table,** and that a supplier with all seven days leaves the rest of the report as it is without `--suppliers`.
 - **The whole report,** cell by cell, against a plain version in Python. Its shops have sold-out days, gaps, closed days, short and long histories, and suppliers with every choice of order days.

@@ -9,7 +9,7 @@ import ./libm { Libm }
 import ./order { Order, Pace }
 import ./quantities { Risk, Stock }
 import ./replay { Replay }
-import ./schedule { weekday_of }
+import ./schedule { Weekday, weekday_of }
 import ./stretches { Stretches }
 
 pub data Advice {
@@ -32,14 +32,20 @@ pub data Entry {
 
 // Returns none if no day says anything about demand. A level of zero would then be a guess, and
 // would keep a new or long-unavailable item off the shelf for good.
-pub fn advise(item: Item, days: [Day], replay_from: Date, tonight: Date) -> Advice? uses Libm {
+pub fn advise(
+  item: Item,
+  days: [Day],
+  replay_from: Date,
+  tonight: Date,
+  closed: [Weekday] = [],
+) -> Advice? uses Libm {
   spec stock = item.on_hand + item.on_order
   spec weekday = weekday_of(tonight)
 
   // An order is due just when the item's stock, with what's on its way, is below its level, and is
   // placed tonight just if its supplier takes orders then.
   claim if result is some(advice) {
-    (advice.order is :now(_, _) | :due(_, _)) == (stock < advice.level)
+    (advice.order is :now(_, _) | :due(_, _, _)) == (stock < advice.level)
       and (advice.order is :now(_, _)) == (stock < advice.level and item.order_days.has(weekday))
   }
 
@@ -51,13 +57,25 @@ pub fn advise(item: Item, days: [Day], replay_from: Date, tonight: Date) -> Advi
 
   // If it can't be placed tonight, it waits for the next order evening. It may run out just if the
   // stock is less than average sales until then and over the lead time.
-  claim if result is some(advice) and advice.order is :due(evening, may_run_out) {
+  claim if result is some(advice) and advice.order is :due(evening, may_run_out, _) {
     counted = days_that_count(days)
     sold = counted.sum(day => Int(day.sold))
     later = item.order_days.days_until_next(weekday)
     evening == weekday.plus(later)
       and item.order_days.has(evening)
       and may_run_out == (stock * counted.size < (later + item.lead_days) * sold)
+  }
+
+  // It gets its amount just if the shop is closed from tomorrow through that evening, when the
+  // buyer has no later sales to ask with. That too is the fewest whole packs that reach the level.
+  claim if result is some(advice) and advice.order is :due(_, _, amount) {
+    later = item.order_days.days_until_next(weekday)
+    (amount is not none) == every ahead in 1..=later { closed.has(weekday.plus(ahead)) }
+  }
+
+  claim if result is some(advice) and advice.order is :due(_, _, some(amount)) {
+    amount.units == amount.packs * item.pack_size
+      and advice.level <= stock + amount.units < advice.level + item.pack_size
   }
 
   // Otherwise, unless the level is zero, it's due on the first order evening when the stock is
@@ -140,7 +158,7 @@ pub fn advise(item: Item, days: [Day], replay_from: Date, tonight: Date) -> Advi
     days_sold_out: counted.count(day => not day.was_available),
     days_averaged: recent.size - counted.count(day => day.date >= replay_from),
     level,
-    order: order.next_order(level, item, pace, weekday_of(tonight)),
+    order: order.next_order(level, item, pace, weekday_of(tonight), closed),
     replay: replay.replay(recent, level, item.lead_days, item.pack_size, item.order_days),
     stretches: stretches.tally(counted, item.lead_days, wait, level),
   }

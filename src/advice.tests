@@ -46,7 +46,7 @@ test "the level and the stretches cover the supplier's wait" {
 
 test "an item that can't be ordered tonight is due on its supplier's next evening" {
   item = Item { ..tea(), order_days: Weekdays { weekdays: [:wed, :sat] } }
-  expect advise(item, days_of([1, 2, 3]), date_of(0), thursday)?.order == :due(:sat, true)
+  expect advise(item, days_of([1, 2, 3]), date_of(0), thursday)?.order == :due(:sat, true, none)
 }
 
 test "a burst beyond the level shows up in the replay, if it's recent" {

@@ -132,9 +132,10 @@ fn entry_for(item: Item, sales: Sales, options: Options) -> Entry {
   }
 
   // The advice is for that item and just those days, and is passed on unchanged.
-  claim before advice.advise(advised, days, replay_from, tonight) {
+  claim before advice.advise(advised, days, replay_from, tonight, closed) {
     advised == item
       and tonight == sales.last_date
+      and closed == options.closed_days()
       and replay_from == weeks_back(sales.last_date, options.weeks_to_replay())
       and last History.days returned filled
       and days == filled
@@ -169,7 +170,7 @@ fn entry_for(item: Item, sales: Sales, options: Options) -> Entry {
         and (options.gaps is :zero or closed.has(weekday_of(day.date)))
         and not history.has_record(day.date)
     }),
-    advice: advice.advise(item, days, replay_from, sales.last_date),
+    advice: advice.advise(item, days, replay_from, sales.last_date, closed),
   }
 }
 

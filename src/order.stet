@@ -3,11 +3,15 @@ import ./input { Item }
 import ./quantities { PackSize, Stock }
 import ./schedule { Weekday }
 
+pub data Amount { packs: Size, units: Size }
+
 pub type Order =
   | now(packs: Size, units: Size)
-  | due(evening: Weekday, may_run_out: Bool)  // It's below the level, but can't be ordered tonight.
+  // It's below the level, but can't be ordered tonight. The amount is known if the shop is closed
+  // until then, so that nothing more will be sold.
+  | due(evening: Weekday, may_run_out: Bool, amount: Amount?)
   | in_days(Int)  // The days to the first order evening when it's expected to be below the level.
-  | not_needed  // No stock is below a level of zero.
+  | not_needed    // No stock is below a level of zero.
 
 // Average sales, as so many units in so many days. A float would round 66 in 60 up, and so use up
 // the stock a day early.
@@ -41,7 +45,13 @@ spec fn is_below_after(days: Int, stock: Int, level: Int, pace: Pace) -> Bool {
   stock * pace.days - days * pace.units < level * pace.days
 }
 
-pub fn next_order(level: Stock, item: Item, pace: Pace, tonight: Weekday) -> Order {
+pub fn next_order(
+  level: Stock,
+  item: Item,
+  pace: Pace,
+  tonight: Weekday,
+  closed: [Weekday] = [],
+) -> Order {
   require level == 0 or pace.units > 0
 
   spec stock = item.on_hand + item.on_order
@@ -52,11 +62,17 @@ pub fn next_order(level: Stock, item: Item, pace: Pace, tonight: Weekday) -> Ord
   }
 
   // On another evening it waits for the next order evening, and says if the stock won't last.
-  claim (result is :due(_, _)) == (stock < level and not item.order_days.has(tonight))
-  claim if result is :due(evening, may_run_out) {
+  claim (result is :due(_, _, _)) == (stock < level and not item.order_days.has(tonight))
+  claim if result is :due(evening, may_run_out, amount) {
     days = item.order_days.days_until_next(tonight)
     evening == tonight.plus(days)
       and may_run_out == is_below_after(days + item.lead_days, stock, 0, pace)
+      and (amount is not none) == every ahead in 1..=days { closed.has(tonight.plus(ahead)) }
+  }
+
+  claim if result is :due(_, _, some(amount)) {
+    amount.units == amount.packs * item.pack_size
+      and amount.units == units_to_buy(level, item.on_hand, item.on_order, item.pack_size)
   }
 
   // A later order is on the first order evening when the stock is below the level, if there's one.
@@ -78,13 +94,17 @@ pub fn next_order(level: Stock, item: Item, pace: Pace, tonight: Weekday) -> Ord
     return :in_days(item.order_days.first_from(tonight, until_below))
   }
 
+  units = units_to_buy(level, item.on_hand, item.on_order, item.pack_size)
+  packs = units / item.pack_size
   until_order = item.order_days.days_until_next(tonight)
-  if until_order > 0 {
-    may_run_out =
-      (item.on_hand + item.on_order) * pace.days < (until_order + item.lead_days) * pace.units
-    return :due(tonight.plus(until_order), may_run_out)
+  if until_order == 0 { return :now(packs, units) }
+
+  evening = tonight.plus(until_order)
+  may_run_out =
+    (item.on_hand + item.on_order) * pace.days < (until_order + item.lead_days) * pace.units
+  for ahead in 1..=until_order {
+    if not closed.has(tonight.plus(ahead)) { return :due(evening, may_run_out, none) }
   }
 
-  units = units_to_buy(level, item.on_hand, item.on_order, item.pack_size)
-  :now(units / item.pack_size, units)
+  :due(evening, may_run_out, Amount { packs, units })
 }

@@ -45,7 +45,16 @@ test "the most stock with the slowest sales still has an answer" {
 test "an item below its level is only bought on an order evening" {
   item = stocked(49, 0).on_mondays()
   expect next_order(50, item, five_a_day, :mon) == :now(1, 12)
-  expect next_order(50, item, five_a_day, each(:tue, :thu, :sun)) == :due(:mon, false)
+  expect next_order(50, item, five_a_day, each(:tue, :thu, :sun)) == :due(:mon, false, none)
+}
+
+test "an item that's due gets its amount if the shop is closed through that evening" {
+  item = stocked(20, 10).on_mondays()
+  amount = Amount { packs: 2, units: 24 }
+  expect next_order(50, item, five_a_day, :sat, [:sun, :mon]) == :due(:mon, false, amount)
+  expect next_order(50, item, five_a_day, :tue, Weekday.all) == :due(:mon, true, amount)
+  expect next_order(50, item, five_a_day, :fri, [:sun, :mon]) == :due(:mon, false, none)
+  expect next_order(50, item, five_a_day, :sat, [:sat, each(:sun, :mon)]) == :due(:mon, false, none)
 }
 
 test "a later order waits for an order evening, which is never tonight" {
@@ -56,9 +65,9 @@ test "a later order waits for an order evening, which is never tonight" {
 
 // It's 4 days to Monday. As floats, 50 days at 1.1 would come to a little over 55.
 test "an item that's due may run out if its stock is less than the exact average until delivery" {
-  expect next_order(50, stocked(20, 10).on_mondays(), five_a_day, :thu) == :due(:mon, false)
-  expect next_order(50, stocked(19, 10).on_mondays(), five_a_day, :thu) == :due(:mon, true)
+  expect next_order(50, stocked(20, 10).on_mondays(), five_a_day, :thu) == :due(:mon, false, none)
+  expect next_order(50, stocked(19, 10).on_mondays(), five_a_day, :thu) == :due(:mon, true, none)
 
   slow = Item { ..stocked(55, 0).on_mondays(), lead_days: 46 }
-  expect next_order(99, slow, Pace { units: 66, days: 60 }, :thu) == :due(:mon, false)
+  expect next_order(99, slow, Pace { units: 66, days: 60 }, :thu) == :due(:mon, false, none)
 }

@@ -33,7 +33,7 @@ test "each supplier gets its own items that are to be bought now, in order" {
   entries: List<Entry> = [
     entry("tea", "Grocer", :now(2, 12)),
     entry("milk", "Dairy", :now(1, 6)),
-    entry("rice", "Grocer", each<Order?>(:due(:mon, true), :in_days(1), :not_needed, none)),
+    entry("rice", "Grocer", each<Order?>(:due(:mon, true, none), :in_days(1), :not_needed, none)),
     entry("jam", "Grocer", :now(3, 18)),
   ]
   suppliers: List<Supplier> = [supplier("Dairy", 9), supplier("Cellar", 9), supplier("Grocer", 9)]

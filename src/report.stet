@@ -55,13 +55,16 @@ fn advice_table(entries: [Entry]) -> Text {
 
 fn describe(order: Order) -> Text {
   match order {
-    :now(packs, units) => {
-      "now: buy {packs.with_noun("pack", "packs")} ({units.with_noun("unit", "units")})"
-    }
-    :due(evening, _) => "due on {evening.title}"
+    :now(packs, units) => "now: {buy(packs, units)}"
+    :due(evening, _, some(amount)) => "due on {evening.title}: {buy(amount.packs, amount.units)}"
+    :due(evening, _, none) => "due on {evening.title}"
     :in_days(days) => "in about {days.with_noun("day", "days")}"
     :not_needed => "not needed"
   }
+}
+
+fn buy(packs: Size, units: Size) -> Text {
+  "buy {packs.with_noun("pack", "packs")} ({units.with_noun("unit", "units")})"
 }
 
 fn orders_section(summaries: [Summary]) -> Text {
@@ -164,7 +167,7 @@ fn warning_row(entry: Entry) -> List<Text>? {
     )
   }
 
-  if advice.order is :due(evening, true) {
+  if advice.order is :due(evening, true, _) {
     problems.push("may run out before an order on {evening.title} could arrive")
   }
 

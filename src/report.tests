@@ -1,6 +1,7 @@
 import ./advice { Advice }
 import ./demand { Demand }
 import ./input { Item }
+import ./order { Amount }
 import ./replay { Replay, Shortage }
 import ./stretches { Stretches }
 
@@ -53,7 +54,9 @@ test "the report has the advice, the replay and each shortage" {
 
 test "each kind of order is put in words" {
   expect describe(:now(1, 1)) == "now: buy 1 pack (1 unit)"
-  expect describe(:due(:mon, each(false, true))) == "due on Mon"
+  expect describe(:due(:mon, each(false, true), none)) == "due on Mon"
+  expect describe(:due(:sun, false, Amount { packs: 1, units: 1200 }))
+    == "due on Sun: buy 1 pack (1,200 units)"
   expect describe(:in_days(3)) == "in about 3 days"
   expect describe(:not_needed) == "not needed"
 }
@@ -97,10 +100,11 @@ test "the warnings of a misleading replay or level come last, in order" {
 }
 
 test "an item that's due and may run out is warned of, after any other warning" {
-  expect not report_on("tea", Advice { ..tea_advice(), order: :due(:fri, false) }).contains("Warn")
+  expect not report_on("tea", Advice { ..tea_advice(), order: :due(:fri, false, none) })
+    .contains("Warn")
 
   stretches = Stretches { count: 30, outran: 4 }
-  expect report_on("tea", Advice { ..tea_advice(), order: :due(:fri, true), stretches })
+  expect report_on("tea", Advice { ..tea_advice(), order: :due(:fri, true, none), stretches })
     .ends_with("4 of 30 stretches; may run out before an order on Fri could arrive\n")
 }
 
