@@ -146,6 +146,11 @@ pub fn advise(
     }
   }
 
+  // Whatever the model says, the item's own sales don't outrun its level too often.
+  claim if result is some(advice) {
+    not stretches.is_outrun(advice.level, past_sales(item, days), item.risk)
+  }
+
   counted = history.demand_days(days)
   daily = try fit.best_model(counted.map(day => day.sold))
   wait = item.order_days.wait()
@@ -168,6 +173,10 @@ spec fn is_total_of(total: Demand, daily: Demand, day_count: Int) -> Bool {
   total.model == daily.model
     and identical(total.mean, daily.mean * F64(day_count))
     and identical(total.variance, daily.variance * F64(day_count))
+}
+
+spec fn past_sales(item: Item, days: [Day]) -> [Int] {
+  stretches.sales_in_stretches(days_that_count(days), item.lead_days + item.order_days.wait())
 }
 
 spec fn search_end(item: Item, daily: Demand) -> Int {

@@ -206,6 +206,12 @@ def stretch_sales(item, counted):
     return totals
 
 
+def is_outrun(level, stretches, risk_percent):
+    outran = sum(units > level for units in stretches)
+    most_percent = Fraction(str(risk_percent)) + 5
+    return len(stretches) >= 28 and Fraction(100 * outran, len(stretches)) > most_percent
+
+
 def expected_rows(item, days, closed, replay_from, presumed_out, replayed_packs):
     """Yields each of the item's rows in the report, with the first word of its section.
 
@@ -221,7 +227,11 @@ def expected_rows(item, days, closed, replay_from, presumed_out, replayed_packs)
 
     sales = [day.sold for day in counted]
     model, mean, variance = best_model(sales)
-    level = reorder_level(item, model, mean, variance)
+    level = model_level = reorder_level(item, model, mean, variance)
+    stretches = stretch_sales(item, counted)
+    while is_outrun(level, stretches, item.risk_percent):
+        level += 1
+
     order = reorder(item, level, Fraction(sum(sales), used), closed)
     per_day = Decimal(mean).quantize(Decimal("0.01"), ROUND_HALF_UP)
     yield "Advice", [model, used, out, per_day, level, *stock, order]
@@ -235,9 +245,7 @@ def expected_rows(item, days, closed, replay_from, presumed_out, replayed_packs)
         yield "Shortages", [date, units]
 
     sold_out = sum(not day.available for day in counted)
-    stretches = stretch_sales(item, counted)
-    outran = sum(units > level for units in stretches)
-    most_percent = Fraction(str(item.risk_percent)) + 5
+    outran = sum(units > model_level for units in stretches)
     until_delivery = days_until_order(item.supplier) + item.lead_days
     warnings = [
         (used < 28, f"its level rests on only {with_noun(used, 'day')}"),
@@ -251,8 +259,9 @@ def expected_rows(item, days, closed, replay_from, presumed_out, replayed_packs)
             "so add a yes row if it was back sooner",
         ),
         (
-            len(stretches) >= 28 and Fraction(100 * outran, len(stretches)) > most_percent,
-            f"past sales outran its level in {outran} of {len(stretches)} stretches",
+            level > model_level,
+            f"its level was raised from {model_level}, "
+            f"which past sales outran in {outran} of {len(stretches)} stretches",
         ),
         (
             order.startswith("due") and sum(stock) < Fraction(sum(sales), used) * until_delivery,
@@ -418,7 +427,7 @@ for words in [
 ]:
     assert all(words in report for report in reports), f"a report has no '{words}'"
 assert any("no recent day" in report for report in reports)
-assert any("past sales outran" in report for report in reports)
+assert any("was raised from" in report for report in reports)
 assert ["taken as out" in report for report in reports] == [False, True, False, True]
 
 # In a long history, one day can be so far out that its chance is too small for a float.
@@ -431,7 +440,7 @@ for _ in WEEKDAYS:
     gaps = rng.choice(["zero", "unavailable"])
     shop = supplied_by(suppliers[:-3], made_up_shop(300, has_gaps=True))
     report = compare(shop, f"--gaps {gaps}", gaps=gaps, suppliers=suppliers)
-    for words in ["now: buy", "due on", "in about", "may run out", "past sales outran"]:
+    for words in ["now: buy", "due on", "in about", "may run out", "was raised from"]:
         assert words in report, f"a report has no '{words}'"
 
 # A supplier with all seven days only adds two sections, whatever its minimum.
