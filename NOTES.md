@@ -7,8 +7,8 @@
 1. I'm only ever told to buy whole packs: enough to reach the reorder level, and not a pack more.
 2. Stock that's already on its way is counted, so I never buy it twice.
 3. A day when an item was unavailable never counts as zero demand. In the replay, the days out that don't count are never given less than average demand in all.
-4. Asking for fewer shortages never lowers a reorder level.
-5. The reorder level is the lowest at which the chosen model's chance of running out is one that I accept.
+4. Asking for fewer shortages never lowers a reorder level, raised or not.
+5. The model's level is the lowest at which its chance of running out is one that I accept, and the reorder level is never below it. With 28 stretches or more, the share that outran the reorder level is never more than 5 points above my risk. It's only raised as far as that takes.
 6. The replay hides no shortage: it skips no date, never takes a day for less than it sold, and reports each unit as sold or short.
 7. No order is advised or replayed for an evening when its supplier takes none.
 8. "Orders tonight" has just what the advice says to buy now, once each, under the right supplier.

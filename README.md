@@ -13,22 +13,22 @@ Advice from sales up to 2026-12-31
 Item           Model       Days used  Days out  Per day  Level  On hand  On order  Reorder
 Milk           bell curve         84         0    40.63    132       45        48  now: buy 4 packs (48 units)
 Olive oil      Poisson            77         7     1.58     19       11        12  in about 3 days
-Party candles  bursty             84         0     0.36      7        8         0  in about 3 days
+Party candles  bursty             84         0     0.36      9        8         0  now: buy 1 pack (10 units)
 
 Replay from 2026-11-06
 Item           Days  Orders  Sold  Days short  Units short
 Milk             56      56  2285           0            0
 Olive oil        56      16    93           1            1
-Party candles    56       2    20           1            3
+Party candles    56       3    22           1            1
 
 Shortages in the replay
 Item           Date        Units short
 Olive oil      2026-12-06            1
-Party candles  2026-11-20            3
+Party candles  2026-11-20            1
 
 Warnings
 Olive oil      the replay takes average sales for 7 days out
-Party candles  past sales outran its level in 12 of 79 stretches
+Party candles  its level was raised from 7, which past sales outran in 12 of 79 stretches
 ```
 
 Reorder when the stock on hand plus the stock on order is **below** the level.
@@ -127,9 +127,15 @@ A supplier's **wait** is the most days from one of its order evenings to the nex
 **A minimum never adds, drops or delays a pack,** tonight or in the replay. It's only reported, and the replay takes an order that's under it to be delivered like any other.
 
 ## How it decides
-The candidates are a **bell curve** for steady sellers, **Poisson** for customers who come independently, and a negative binomial, shown as **bursty**. Each is given the sales' mean and, apart from Poisson, their variance, and the one with the best AICc is chosen. The level is the least stock that covers the lead time and the wait at the accepted risk.
+The candidates are a **bell curve** for steady sellers, **Poisson** for customers who come independently, and a negative binomial, shown as **bursty**. Each is given the sales' mean and, apart from Poisson, their variance, and the one with the best AICc is chosen. The model's level is the least stock that covers the lead time and the wait at the accepted risk.
 
-The models take days to be independent and alike. They know nothing of weekends, seasons or trends, and don't allow for error in their own estimates. So a level can be far too low, as for an item that sells 1 a day and 12 every 30th day. There's a warning if the item's own history has at least 28 stretches of the lead time and the wait, and the share of them that sold more than the level is over 5 percentage points above the risk.
+The models take days to be independent and alike. They know nothing of weekends, seasons or trends, and don't allow for error in their own estimates. So a model's level can be far too low, as for an item that sells 1 a day and 12 every 30th day, or 2 a day and once 5,000.
+
+That level is therefore checked against the item's own **stretches** of the lead time and the wait. If the share of them that sold more than it is over 5 percentage points above the risk, it's **raised** to the lowest level for which that's no longer so. The advice, the replay and the other warnings all use the raised level, and a warning gives the model's, with the stretches that outran it. The rule has limits:
+
+- **It needs 28 stretches.** With fewer, as with a short history, a long lead time or frequent days out, the model's level stands, however often it was outrun.
+- **It keeps the margin of 5 points.** At a risk of 1, up to 6% of the stretches may have outrun the level, with no warning.
+- **It doesn't stop one huge sale from setting a level too high.** It never lowers a level, and if enough of the stretches include that sale, it raises the level to cover it.
 
 A day **counts** as demand if the item was available, or if it sold out at more than the average available day. Only those days feed the model.
 
@@ -148,8 +154,9 @@ The proofs start from the files as they were read, and end at each item's advice
 - **Gaps.** A history is refused just when one of its open days has no row and there's no `--gaps`. An item with no rows at all isn't refused, but gets no advice. With `--gaps`, a missing open day is taken as out, unless it's `--gaps zero` and the row before it says `yes`.
 - **Closed days.** A closed day with no row is an available day with no sales, unless the item was out the day before. Then it's a day out too, so it doesn't count, and **it's replayed at average sales though the shop was closed.**
 - **Days that count.** These are the available days, and the unavailable ones that sold more than the average available day, so never an unavailable day with no sales. The model is given just those days, once each. An item gets advice just when it has such a day.
-- **The level.** By the chances that its model gives for the lead time and the wait, an item's level meets its own risk, and one unit less doesn't. If those chances never rise with more stock, no lower level meets it either.
-- **Less risk never lowers the advised level,** whatever the rounding errors in the chances. The proof supposes that the same sales give the same model and chances each time. That part is only tested, since it calls C.
+- **The model's level.** By the chances that the model gives for the lead time and the wait, its level meets the item's own risk, and one unit less doesn't. If those chances never rise with more stock, no lower level meets it either.
+- **The advised level** is never below the model's. With 28 stretches or more, the share that sold more than it is never over 5 points above the risk, and it's the lowest such level from the model's on. With fewer, it's the model's.
+- **Less risk never lowers the advised level,** raised or not, whatever the rounding errors in the chances. The proof supposes that the same sales give the same model and chances each time. That part is only tested, since it calls C.
 - **The days replayed.** If any day in the replay's weeks counts, every day of the history in those weeks is replayed, in order, and none at less than it sold. Otherwise the item isn't replayed. A day that counts is replayed as it was. Up to any date, the others add up to their number times the exact average of the days that count, rounded up.
 - **The replay's orders.** It starts with the advised level on the shelf, and uses the item's lead time, pack size and order days. On each order evening it orders the fewest whole packs that restore the level, counting what's on its way, and on other evenings it orders nothing. Its orders add up to less than its sales plus one pack, and to at least its sales less the demand after its last order evening.
 - **The replay's shortages.** It reports one just when a day's demand is more than the shelf has, with that date and the difference, so the units sold and short add up to the demand. It's never short if the level covers every run of replayed days that's no longer than the lead time and the wait. That includes the days out, at their average sales.
@@ -159,7 +166,7 @@ The proofs are about runs that finish, and don't rule out a crash. These are che
 ## What's only tested
 - **The C code, the tails and the choice of model,** with its mean and variance, against known values, plain sums and simulated shops, and on each side of each threshold.
 - **That the chances never rise with more stock,** for up to about a thousand units over a delivery. Rounding can put a larger level slightly off. Near a million, one was found to be a unit too high. Near a billion, one was 14 units too high, and others were too low, with a chance that passed the risk by up to a hundred-thousandth of it.
-- **Reading the files and printing the report,** with its warnings, its counts of days out and of stretches, the replay's default length and the exit codes. That includes finding tonight's date, giving each item its supplier's order days, and reading the days in `--closed`.
+- **Reading the files and printing the report,** with its warnings, the counts of days out and of stretches that it shows, the replay's default length and the exit codes. That includes finding tonight's date, giving each item its supplier's order days, and reading the days in `--closed`.
 - **That a buyer who asks after each open day** is told the amount for every order evening, by following the advice for eight days.
 - **The numbers in the Suppliers table,** and that a supplier with all seven days leaves the rest of the report as it is without `--suppliers`.
 - **The whole report,** cell by cell, against a plain version in Python. Its shops have sold-out days, gaps, closed days, short and long histories, and suppliers with every choice of order days.

@@ -17,10 +17,11 @@ pub data Advice {
   days_used: Size,
   days_sold_out: Size,  // Those of the days used whose sales were cut short by an empty shelf.
   days_averaged: Size,  // The days out that the replay takes at average sales.
-  level: Stock,
+  model_level: Stock,
+  level: Stock,  // It's above the model's if past sales outran that too often.
   order: Order,
   replay: Replay,
-  stretches: Stretches,
+  stretches: Stretches,  // How the model's level fared.
 }
 
 pub data Entry {
@@ -131,7 +132,7 @@ pub fn advise(
     }
   }
 
-  // The level is found from the model's chances over the lead time and the supplier's wait.
+  // The model's level is found from its chances over the lead time and the supplier's wait.
   claim before levels.shortage_chance(asked, _) {
     last fit.best_model returned some(daily)
       and is_total_of(asked, daily, item.lead_days + item.order_days.wait())
@@ -142,7 +143,7 @@ pub fn advise(
   // It meets the item's own risk, and one unit less wouldn't.
   claim every chances: List<PerMillion> {
     if result is some(advice) and levels.agrees_with(chances) {
-      has_level_for(item, advice, chances)
+      has_model_level_for(item, advice, chances)
     }
   }
 
@@ -151,10 +152,17 @@ pub fn advise(
     not stretches.is_outrun(advice.level, past_sales(item, days), item.risk)
   }
 
+  // The level is never below the model's, and is only above it as far as that takes.
+  claim if result is some(advice) {
+    stretches.is_just_enough(advice.level, advice.model_level, past_sales(item, days), item.risk)
+  }
+
   counted = history.demand_days(days)
   daily = try fit.best_model(counted.map(day => day.sold))
   wait = item.order_days.wait()
-  level = levels.reorder_level(daily, item.lead_days, wait, item.risk)
+  model_level = levels.reorder_level(daily, item.lead_days, wait, item.risk)
+  stretch_sales = stretches.totals(counted, item.lead_days, wait)
+  level = stretches.raise(model_level, stretch_sales, item.risk)
   pace = Pace { units: history.units_sold(counted), days: counted.size }
   recent = history.days_to_replay(days, replay_from)
   Advice {
@@ -162,10 +170,11 @@ pub fn advise(
     days_used: counted.size,
     days_sold_out: counted.count(day => not day.was_available),
     days_averaged: recent.size - counted.count(day => day.date >= replay_from),
+    model_level,
     level,
     order: order.next_order(level, item, pace, weekday_of(tonight), closed),
     replay: replay.replay(recent, level, item.lead_days, item.pack_size, item.order_days),
-    stretches: stretches.tally(counted, item.lead_days, wait, level),
+    stretches: stretches.tally(stretch_sales, model_level),
   }
 }
 
@@ -184,23 +193,30 @@ spec fn search_end(item: Item, daily: Demand) -> Int {
   levels.upper_end(daily.mean * day_count, daily.variance * day_count)
 }
 
-spec fn has_level_for(item: Item, advice: Advice, chances: [PerMillion]) -> Bool {
-  levels.is_just_safe(advice.level, chances, item.risk)
-    and advice.level == levels.bisection(chances, item.risk, 0, search_end(item, advice.daily))
+spec fn has_model_level_for(item: Item, advice: Advice, chances: [PerMillion]) -> Bool {
+  levels.is_just_safe(advice.model_level, chances, item.risk)
+    and advice.model_level
+      == levels.bisection(chances, item.risk, 0, search_end(item, advice.daily))
 }
 
-// Asking for fewer shortages never lowers the level in an item's advice. `advise` fits its model to
-// the sales alone, so if the C library repeats its answers, both risks get one model and one table.
+// Asking for fewer shortages never lowers the level in an item's advice, raised or not. `advise`
+// fits its model to the sales alone, so if the C library repeats its answers, both risks get one
+// model and one table.
 pub proof fn less_risk_never_lowers_the_advised_level(
   item: Item,
+  days: [Day],
   advice: Advice,
   less_risk: Risk,
   safer: Advice,
   chances: [PerMillion],
 ) {
+  spec sales = past_sales(item, days)
+
   require less_risk <= item.risk, identical(safer.daily, advice.daily)
-  require has_level_for(item, advice, chances)
-  require has_level_for(Item { ..item, risk: less_risk }, safer, chances)
+  require has_model_level_for(item, advice, chances)
+  require has_model_level_for(Item { ..item, risk: less_risk }, safer, chances)
+  require stretches.is_just_enough(advice.level, advice.model_level, sales, item.risk)
+  require stretches.is_just_enough(safer.level, safer.model_level, sales, less_risk)
 
   claim safer.level >= advice.level
 

@@ -30,6 +30,7 @@ test "an item is fitted, given a level, ordered and replayed" {
     days_used: 3,
     days_sold_out: 0,
     days_averaged: 1,
+    model_level: 15,
     level: 15,
     order: :now(2, 12),
     replay: Replay { sold: 7, shortages: [], orders: [6, 0, 6] },
@@ -95,6 +96,23 @@ test "asking for fewer shortages never lowers the advised level" (
   given = advise(item, days, date_of(0), thursday)?.level else 0
   changed = advise(Item { ..item, risk }, days, date_of(0), thursday)?.level else 0
   expect if risk <= item.risk { changed >= given } else { changed <= given }
+}
+
+// Generated days are seldom consecutive, so these have the stretches that it takes to raise a
+// level.
+test "asking for fewer shortages never lowers a level after one huge sale" (
+  week: [u8; 7],
+  huge: DailyUnits,
+  lead_days: u8,
+) {
+  days = days_of(List.filled_by(120, at => if at == 50 { huge } else { DailyUnits(week[at % 7]) }))
+  risks: List<Risk> = [99.9999, 95, 90, 50, 10, 5, 1, 0.0001]
+  advised = risks.map(risk => {
+    item = Item { ..tea(), lead_days: lead_days % 30, risk }
+    advise(item, days, date_of(0), thursday)?.level else panic("there are sales")
+  })
+
+  expect advised.is_sorted()
 }
 
 // The last day counts, so there's always a replay.

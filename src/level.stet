@@ -1,4 +1,4 @@
-// Sets the reorder level: the least stock that keeps the chance of running out acceptable.
+// Sets a model's reorder level: the least stock that keeps the chance of running out acceptable.
 import ./demand { Demand }
 import ./quantities { LeadDays, Risk, Stock }
 import ./schedule { Wait }

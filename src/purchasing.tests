@@ -21,6 +21,7 @@ fn entry(name: Name, supplier: Name, order: Order?, replayed: [Size] = []) -> En
       days_used: 28,
       days_sold_out: 0,
       days_averaged: 0,
+      model_level: 10,
       level: 10,
       order: known,
       replay: Replay { sold: 0, shortages: [], orders: replayed },

@@ -160,10 +160,11 @@ fn warning_row(entry: Entry) -> List<Text>? {
     problems.push("taken as out on {days} with no row, so add a yes row if it was back sooner")
   }
 
-  stretches = advice.stretches
-  if stretches.outran_too_often(entry.item.risk) {
+  if advice.level > advice.model_level {
+    stretches = advice.stretches
     problems.push(
-      "past sales outran its level in {stretches.outran} of {stretches.count} stretches"
+      "its level was raised from {advice.model_level}, "
+        + "which past sales outran in {stretches.outran} of {stretches.count} stretches"
     )
   }
 

@@ -17,6 +17,7 @@ fn tea_advice() -> Advice {
     days_used: 28,
     days_sold_out: 0,
     days_averaged: 0,
+    model_level: 17,
     level: 17,
     order: :now(2, 12),
     replay: Replay { sold: 29, shortages: [], orders: [6, 0, 24] },
@@ -84,18 +85,18 @@ test "sales that were cut short are pointed out" {
 }
 
 test "a level of zero is pointed out if the item does sell" {
-  expect report_on("tea", Advice { ..tea_advice(), level: 0, order: :not_needed })
+  expect report_on("tea", Advice { ..tea_advice(), model_level: 0, level: 0, order: :not_needed })
     .ends_with("tea  it sells, but so little that the accepted risk allows holding none\n")
 }
 
 test "the warnings of a misleading replay or level come last, in order" {
   stretches = Stretches { count: 30, outran: 4 }
-  advice = Advice { ..tea_advice(), days_sold_out: 1, days_averaged: 2, stretches }
+  advice = Advice { ..tea_advice(), days_sold_out: 1, days_averaged: 2, model_level: 9, stretches }
   entry = Entry { item: item("tea"), days_unavailable: 4, days_presumed_out: 3, advice }
   expect report([entry], [], march(1), march(7)).ends_with(
     "of the days used; the replay takes average sales for 2 days out; "
       + "taken as out on 3 days with no row, so add a yes row if it was back sooner; "
-      + "past sales outran its level in 4 of 30 stretches\n"
+      + "its level was raised from 9, which past sales outran in 4 of 30 stretches\n"
   )
 }
 
@@ -104,8 +105,12 @@ test "an item that's due and may run out is warned of, after any other warning" 
     .contains("Warn")
 
   stretches = Stretches { count: 30, outran: 4 }
-  expect report_on("tea", Advice { ..tea_advice(), order: :due(:fri, true, none), stretches })
-    .ends_with("4 of 30 stretches; may run out before an order on Fri could arrive\n")
+  expect report_on("tea", Advice {
+    ..tea_advice(),
+    order: :due(:fri, true, none),
+    model_level: 9,
+    stretches,
+  }).ends_with("4 of 30 stretches; may run out before an order on Fri could arrive\n")
 }
 
 test "a name can't add a line or send codes to the terminal" {

@@ -1,4 +1,5 @@
-// Checks a level against an item's own history, which may be burstier than its model.
+// Checks a level against an item's own history, which its model may not suit, and raises it if the
+// history outran it.
 import time { epoch_day }
 import ./history { Day }
 import ./quantities { LeadDays, Percent, Risk, Stock }
@@ -28,27 +29,60 @@ pub spec fn is_outrun(level: Int, sales: [Int], risk: Risk) -> Bool {
     and sales.count(sold => sold > level) * 1_000_000 > (risk.units + 50_000) * sales.size
 }
 
-// `counted` has the days that count, in order. Stretches overlap, so any of them may end one.
-pub fn tally(counted: [Day], lead_days: LeadDays, wait: Wait, level: Stock) -> Stretches {
+// Returns the units sold in each stretch. `counted` has the days that count, in order. Stretches
+// overlap, so any of them may end one.
+pub fn totals(counted: [Day], lead_days: LeadDays, wait: Wait) -> List<Stock> {
+  claim result == sales_in_stretches(counted, lead_days + wait)
+
   first_to_last = lead_days + wait - 1
-  var count: Size = 0, outran: Size = 0, sold = 0
+  var sales = List<Stock>(), sold = 0
   for at, last in counted {
+    invariant sales == sales_in_stretches(counted[..at], lead_days + wait)
+    invariant sold == counted[max(at - first_to_last, 0)..at].sum(day => Int(day.sold))
+
     sold += last.sold
     if at < first_to_last { continue }
 
     first = counted[at - first_to_last]
-    if time.days_between(first.date, last.date) == first_to_last {
-      count += 1
-      if sold > level { outran += 1 }
-    }
-
+    if time.days_between(first.date, last.date) == first_to_last { sales.push(sold) }
     sold -= first.sold
   }
 
-  Stretches { count, outran }
+  sales
 }
 
-// The share is compared in whole chances in a million, so that one just at the margin never warns.
-pub fn Stretches.outran_too_often(self, risk: Risk) -> Bool {
+pub fn tally(sales: [Stock], level: Stock) -> Stretches {
+  Stretches { count: sales.size, outran: sales.count(sold => sold > level) }
+}
+
+// The share is compared in whole chances in a million, so that one just at the margin is allowed.
+fn Stretches.outran_too_often(self, risk: Risk) -> Bool {
   @count >= enough_stretches and @outran * 1_000_000 > (risk.units + margin.units) * @count
+}
+
+// Says whether a level is the lowest, from the model's on, that isn't outrun.
+pub spec fn is_just_enough(level: Int, model_level: Int, sales: [Int], risk: Risk) -> Bool {
+  level >= model_level
+    and not is_outrun(level, sales, risk)
+    and every lower in model_level..level { is_outrun(lower, sales, risk) }
+}
+
+// Returns the model's level, or if the stretches outran that too often, the lowest that they
+// didn't.
+pub fn raise(model_level: Stock, sales: [Stock], risk: Risk) -> Stock {
+  claim is_just_enough(result, model_level, sales, risk)
+
+  if not tally(sales, model_level).outran_too_often(risk) { return model_level }
+
+  // No stretch outran the most that any sold.
+  var low = model_level, high = sales.max() else panic("a stretch outran the level")
+  while low < high {
+    invariant model_level <= low <= high and not is_outrun(high, sales, risk)
+    invariant every lower in model_level..low { is_outrun(lower, sales, risk) }
+
+    middle = low + (high - low) / 2
+    if tally(sales, middle).outran_too_often(risk) { low = middle + 1 } else { high = middle }
+  }
+
+  low
 }

@@ -76,6 +76,10 @@ for order_days in [None, "Mon"]:
     for strict, loose, quick in zip(found[0::3], found[1::3], found[2::3]):
         assert strict > loose and strict >= quick > 0, found
 
+# Rare huge sales leave the model's level too low. Only the longest lead time has to cover one.
+shop = [((lead, 1, 10, 0, 0), lambda age: 2 if age % 5000 else MOST_SOLD) for lead in [1, 999] * 9]
+assert levels(shop, 5200 * 7, *options) == [4, MOST_SOLD + 2 * 999] * 9
+
 # A shop that's always closed, where each item's history is all filled in from one ancient row.
 with open("sales.csv", "w") as rows:
     print(f"item,date,sold,available\nitem0,{LAST_DATE},0,yes", file=rows)

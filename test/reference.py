@@ -403,6 +403,9 @@ def compare(shop, options="", history_weeks=52, replay_weeks=8, gaps=None, suppl
         for section, cells in supplier_rows(supplier, shop, expected["Advice"], replayed[supplier]):
             expected[section].append([supplier.name, *map(str, cells)])
 
+    if "Shortages" not in expected:
+        expected["The"] = []  # "The replay found no shortages." takes that section's place.
+
     printed = printed_rows(shop, shlex.split(options), suppliers)
     assert printed.keys() == expected.keys(), printed.keys()
     for section, rows in expected.items():
