@@ -1155,3 +1155,49 @@ test "asking after each open day gives the amount for every order evening, and f
     }
   })
 }
+
+// The history starts on Sunday 2026-11-29, when all three were still in stock.
+test "an item that was out on every open day gets no advice" with scenarios {
+  var tea = times(6, "40,yes")
+  for _ in 0..4 { tea += times(1, "") + times(6, "0,no") }
+  var mint = copy tea, sage = copy tea
+  mint[6] = "2,yes"
+  sage[33] = "6,yes"
+  rows = rows_of("Tea", tea, 26) + rows_of("Mint", mint, 26) + rows_of("Sage", sage, 26)
+  terms = "Tea,2,1,5,0,0\nMint,2,1,5,0,0\nSage,2,1,5,0,0"
+  expected = """
+    Advice from sales up to 2026-12-26
+    Item  Model    Days used  Days out  Per day  Level  On hand  On order  Reorder
+    Tea   -                0        27        -      -        0         0  no advice
+    Mint  Poisson          1        27     2.00     10        0         0  now: buy 10 packs (10 units)
+    Sage  Poisson          2        26     3.00     14        0         0  now: buy 14 packs (14 units)
+
+    Replay from 2026-11-29
+    Item  Days  Orders  Sold  Days short  Units short
+    Mint    28      28    56           0            0
+    Sage    28      27    84           0            0
+
+    The replay found no shortages.
+
+    Warnings
+    Tea   no day shows its demand, so there's no advice
+    Mint  its level rests on only 1 day; the replay takes average sales for 27 days out; taken as out on 3 days with no row, so add a yes row if it was back sooner
+    Sage  its level rests on only 2 days; the replay takes average sales for 26 days out; taken as out on 3 days with no row, so add a yes row if it was back sooner
+
+    """
+  options = "--closed Sun --history-weeks 4 --gaps {each(Gaps.all).name}"
+  with_tool(() => expect_report(terms, rows, options, expected))
+}
+
+test "a closed day with no sales is enough for advice only if it has a row" with scenarios {
+  rows = rows_of("tea", selling([9]) + times(1, each("", "0,yes")) + times(6, "0,no"), 26)
+  with_tool(() => {
+    write_file("sales", "item,date,sold,available\n{rows}")
+    expect tea_rows("--closed Sun --history-weeks 1")[0]
+      == if rows.contains("2026-12-20") {
+        "tea Poisson 1 6 0.00 0 3 5 not needed"
+      } else {
+        "tea - 0 6 - - 3 5 no advice"
+      }
+  })
+}
