@@ -7,7 +7,7 @@ import system
 import time { Date, epoch_day }
 import ./advice { Entry }
 import ./fit
-import ./history { Gaps, History }
+import ./history { Gaps, History, days_that_count }
 import ./input { Item, Sales, Supplier }
 import ./purchasing
 import ./replay
@@ -148,6 +148,14 @@ fn entry_for(item: Item, sales: Sales, options: Options) -> Entry {
       } else {
         result.advice is none
       }
+  }
+
+  // There's advice just when a day counts that has a row, or when the shop was open.
+  claim if succeeds and sales.histories.get(item.name) is some(own) {
+    last History.days returned days
+      and (result.advice is not none) == days_that_count(days).any(day => {
+        own.has_record(day.date) or not options.closed_days().has(weekday_of(day.date))
+      })
   }
 
   history = sales.histories.get(item.name)

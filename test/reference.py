@@ -212,7 +212,7 @@ def is_outrun(level, stretches, risk_percent):
     return len(stretches) >= 28 and Fraction(100 * outran, len(stretches)) > most_percent
 
 
-def expected_rows(item, days, closed, replay_from, presumed_out, replayed_packs):
+def expected_rows(item, rows, days, closed, replay_from, presumed_out, replayed_packs):
     """Yields each of the item's rows in the report, with the first word of its section.
 
     It adds the packs that the replay orders on each date to `replayed_packs`.
@@ -220,7 +220,7 @@ def expected_rows(item, days, closed, replay_from, presumed_out, replayed_packs)
     counted = days_that_count(days)
     used, out = len(counted), sum(not day.available for day in days)
     stock = item.on_hand, item.on_order
-    if not counted:
+    if all(weekday(day.date) in closed and day not in rows for day in counted):
         yield "Advice", ["-", 0, out, "-", "-", *stock, "no advice"]
         yield "Warnings", ["no day shows its demand, so there's no advice"]
         return
@@ -396,7 +396,8 @@ def compare(shop, options="", history_weeks=52, replay_weeks=8, gaps=None, suppl
         out_with_no_row = [day for day in set(days) - set(rows) if not day.available]
         presumed_out = sum(gaps == "zero" or weekday(day.date) in closed for day in out_with_no_row)
         packs = replayed[item.supplier]
-        for section, cells in expected_rows(item, days, closed, replay_from, presumed_out, packs):
+        wanted = expected_rows(item, rows, days, closed, replay_from, presumed_out, packs)
+        for section, cells in wanted:
             expected[section].append([item.name, *map(str, cells)])
 
     for supplier in suppliers:
