@@ -1,8 +1,5 @@
 # Notes
 
-## Open question
-**Should a closed day count as no sales while the item is out of stock?** The `--closed` ticket makes every closed day with no row an ordinary day with no sales. But SPEC.md and rule 3 say that a day when an item was unavailable never counts as zero demand, and the ticket doesn't lift that. An item that was out for its whole history would be judged by its Sundays alone, and be "not needed". So the rule is kept: a closed day with no row is a day out if the day before it was one. The price is that an item which sells out on Saturday and is back on Monday has its Sunday left out of "Per day", and replayed at average sales. A `0,yes` row for that Sunday makes it count.
-
 ## Rules that must always hold
 1. I'm only ever told to buy whole packs: enough to reach the reorder level, and not a pack more.
 2. Stock that's already on its way is counted, so I never buy it twice.
@@ -27,7 +24,7 @@
 - "In about N days" counts from the last date in the sales file, at the item's average sales, to the first order evening when the stock is below the level, and not just at it.
 - Only an item that's `due` is warned that it may run out before an order could arrive. That goes by its exact average, and not by the rounded "Per day".
 - The history and the replay end on the last date in the sales file, whichever item has it, listed or not. An item's history starts no earlier than its first row, so a file that leaves out zeros should have a row for the day when each item was first stocked.
-- An item with no day that counts gets no advice, and not a level of zero. The exit code is still 0.
+- An item gets no advice, and not a level of zero, if no day counts or only closed days with no row do. It then shows 0 days used. The exit code is still 0.
 - With fewer than four days that count, the model is Poisson. With fewer than 28, there's a warning.
 - The bell curve is only considered if the mean is at least twice the standard deviation, and the bursty model if the variance is more than 1% above the mean.
 - A level of zero means that the item is never reordered. If it does sell, there's a warning.

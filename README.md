@@ -73,6 +73,8 @@ On those weekdays, a day with no row is an ordinary day with no sales, with or w
 
 **An item that's out stays out while the shop is closed.** After a `no` row, or an open day that `--gaps unavailable` takes as out, closed days with no row are days out too, with a warning. Otherwise an item that had been out for weeks would look like one that nobody wants. If it was back by then, add a row with `0` and `yes` for the closed day.
 
+Closed days with no row aren't enough for advice. If they're the only days that count, the item gets `no advice`, just like one with no day that counts.
+
 ## Suppliers
     tmp/main example/items.csv example/sales.csv --suppliers example/suppliers.csv
 
@@ -153,11 +155,11 @@ The proofs start from the files as they were read, and end at each item's advice
 - **The history** has each date of the chosen weeks once, from the item's first row on. A day with a row is as it was written, even on a closed weekday.
 - **Gaps.** A history is refused just when one of its open days has no row and there's no `--gaps`. An item with no rows at all isn't refused, but gets no advice. With `--gaps`, a missing open day is taken as out, unless it's `--gaps zero` and the row before it says `yes`.
 - **Closed days.** A closed day with no row is an available day with no sales, unless the item was out the day before. Then it's a day out too, so it doesn't count, and **it's replayed at average sales though the shop was closed.**
-- **Days that count.** These are the available days, and the unavailable ones that sold more than the average available day, so never an unavailable day with no sales. The model is given just those days, once each. An item gets advice just when it has such a day.
+- **Days that count.** These are the available days, and the unavailable ones that sold more than the average available day, so never an unavailable day with no sales. The model is given just those days, once each. An item gets advice just when one of them has a row, or is on a weekday when the shop is open.
 - **The model's level.** By the chances that the model gives for the lead time and the wait, its level meets the item's own risk, and one unit less doesn't. If those chances never rise with more stock, no lower level meets it either.
 - **The advised level** is never below the model's. With 28 stretches or more, the share that sold more than it is never over 5 points above the risk, and it's the lowest such level from the model's on. With fewer, it's the model's.
 - **Less risk never lowers the advised level,** raised or not, whatever the rounding errors in the chances. The proof supposes that the same sales give the same model and chances each time. That part is only tested, since it calls C.
-- **The days replayed.** If any day in the replay's weeks counts, every day of the history in those weeks is replayed, in order, and none at less than it sold. Otherwise the item isn't replayed. A day that counts is replayed as it was. Up to any date, the others add up to their number times the exact average of the days that count, rounded up.
+- **The days replayed.** For an item with advice, if any day in the replay's weeks counts, every day of the history in those weeks is replayed, in order, and none at less than it sold. Otherwise the item isn't replayed. A day that counts is replayed as it was. Up to any date, the others add up to their number times the exact average of the days that count, rounded up.
 - **The replay's orders.** It starts with the advised level on the shelf, and uses the item's lead time, pack size and order days. On each order evening it orders the fewest whole packs that restore the level, counting what's on its way, and on other evenings it orders nothing. Its orders add up to less than its sales plus one pack, and to at least its sales less the demand after its last order evening.
 - **The replay's shortages.** It reports one just when a day's demand is more than the shelf has, with that date and the difference, so the units sold and short add up to the demand. It's never short if the level covers every run of replayed days that's no longer than the lead time and the wait. That includes the days out, at their average sales.
 

@@ -219,6 +219,12 @@ pub fn demand_days(days: [Day]) -> List<Day> {
   days.filter(day => day.counts(usual))
 }
 
+// Says whether any of the days that count has a record, or was an open day. The others had no sales
+// only because the shop was closed, so by themselves they say nothing about demand.
+pub fn History.shows_demand(self, days: [Day], closed: [Weekday]) -> Bool {
+  demand_days(days).any(day => @has_record(day.date) or not closed.has(weekday_of(day.date)))
+}
+
 // Returns the average sales of the available days, rounded down.
 fn usual_sales(days: [Day]) -> Size {
   claim every day in days { day.counts(result) == counts_among(day, days) }

@@ -143,10 +143,10 @@ fn entry_for(item: Item, sales: Sales, options: Options) -> Entry {
 
   claim if succeeds {
     result.item == item
-      and if sales.histories.has(item.name) {
-        last advice.advise returned given and identical(result.advice, given)
-      } else {
-        result.advice is none
+      and if result.advice is not none {
+        sales.histories.has(item.name)
+          and last advice.advise returned given
+          and identical(result.advice, given)
       }
   }
 
@@ -178,7 +178,11 @@ fn entry_for(item: Item, sales: Sales, options: Options) -> Entry {
         and (options.gaps is :zero or closed.has(weekday_of(day.date)))
         and not history.has_record(day.date)
     }),
-    advice: advice.advise(item, days, replay_from, sales.last_date, closed),
+    advice: if history.shows_demand(days, closed) {
+      advice.advise(item, days, replay_from, sales.last_date, closed)
+    } else {
+      none
+    },
   }
 }
 

@@ -81,6 +81,7 @@ shop = [((lead, 1, 10, 0, 0), lambda age: 2 if age % 5000 else MOST_SOLD) for le
 assert levels(shop, 5200 * 7, *options) == [4, MOST_SOLD + 2 * 999] * 9
 
 # A shop that's always closed, where each item's history is all filled in from one ancient row.
+# Only the first item has a row within it.
 with open("sales.csv", "w") as rows:
     print(f"item,date,sold,available\nitem0,{LAST_DATE},0,yes", file=rows)
     for number in range(len(shop)):
@@ -88,4 +89,5 @@ with open("sales.csv", "w") as rows:
 
 closed = "--closed", "Mon Tue Wed Thu Fri Sat Sun", "--gaps", "unavailable"
 command = [os.environ["PROGRAM"], "items.csv", "sales.csv", *options, *closed]
-assert subprocess.check_output(command, text=True, timeout=120).count("not needed") == len(shop)
+advice = subprocess.check_output(command, text=True, timeout=120).split("\n\n")[0].splitlines()[2:]
+assert [row.split("  ")[-1] for row in advice] == ["not needed"] + ["no advice"] * (len(shop) - 1)
