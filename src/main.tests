@@ -1201,3 +1201,18 @@ test "a closed day with no sales is enough for advice only if it has a row" with
       }
   })
 }
+
+test "an option that's given twice is refused, even with the same value" with scenarios {
+  (option, value, other) = each(
+    ("--closed", "Sun", "Mon"),
+    ("--gaps", "zero", "unavailable"),
+    ("--history-weeks", "52", "9"),
+    ("--replay-weeks", "8", "1"),
+    ("--suppliers", "a", "b"),
+  )
+  again = "{option}{each(" ", "=")}{each(value, other)}"
+  with_tool(() => {
+    expect run_command("{option} {value} items sales {again}")
+      == refusal(2, "{option} was given twice (see --help)")
+  })
+}
