@@ -30,7 +30,7 @@
 - A level of zero means that the item is never reordered. If it does sell, there's a warning.
 - A closed day with no row stays out after a `no` row, or after an open day that `--gaps unavailable` takes as out, even if that day is older than the history.
 - The warning of days taken as out counts the days out with no row that are closed, or all of them under `--gaps zero`. It counts those in the history, even if the `no` row is older. An item with no advice doesn't get it.
-- `--closed` may name all seven days, and then no missing day is refused. If it's given twice, the last one is used, as with the other options.
+- `--closed` may name all seven days, and then no missing day is refused.
 - A stretch is any `lead_days` + the wait consecutive dates in the history that all count, whatever weekday it starts on, and stretches overlap.
 - The history and the replay are each from 1 to 5,200 weeks, and asking for a replay longer than the history is refused.
 - These are refused: an item or a supplier that's listed twice, two rows for one item and day, negative sales, a date later than tomorrow in UTC, and a file with no rows.

@@ -62,7 +62,7 @@ The sales file has a row for each item and day, in any order:
 
 `--gaps zero` can set a level far too high, since the file can't say when an item came back. One that sells out of 12 once a month, with no rows between, is taken to be out on all the other days, and so to sell 12 a day. A warning says how many days with no row were taken as out.
 
-Without `--gaps`, a missing day is an error, unless the shop is closed on that weekday. The exit code is 1 for a mistake in a file, 2 for a wrong option or an unreadable file, and 3 if output was lost.
+An option that's given twice is refused, even with the same value. Without `--gaps`, a missing day is an error, unless the shop is closed on that weekday. The exit code is 1 for a mistake in a file, 2 for a wrong option or an unreadable file, and 3 if output was lost.
 
 ## Closed days
     tmp/main items.csv sales.csv --closed "Sun Mon"

@@ -69,7 +69,7 @@ fn Options.closed_days(self) -> [Weekday] {
 type Failure = invalid_input(Text) | read_failed(Text) | write_failed(Text)
 
 fn main() -> u8 {
-  options = cli.read<Options>("reorder") catch e { return cli.report(e) }
+  options = cli.read<Options>("reorder", reject_repeats: true) catch e { return cli.report(e) }
   run(options) catch failure {
     (exit_code, message) = match failure {
       :invalid_input(message) => (u8(1), message)
