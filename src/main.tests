@@ -166,8 +166,8 @@ test "a missing day is refused until the buyer says what it means" with scenario
     write_file("sales", "item,date,sold,available\ntea,2020-03-01,1,yes\ntea,2020-03-03,2,yes\n")
     expect run_command("items sales") == refusal(
       1,
-      "sales: tea has no row for 2020-03-02. "
-        + "Say what a missing day means, with --gaps zero or --gaps unavailable",
+      "sales: tea has no row for 2020-03-02 (Mon). Name closed weekdays with --closed, "
+        + "or say what a missing day means with --gaps zero or --gaps unavailable",
     )
     expect tea_rows("--gaps zero")[0].starts_with("tea Poisson 3 0 1.00 ")
     expect tea_rows("--gaps unavailable")[0].starts_with("tea Poisson 2 1 1.50 ")
@@ -968,8 +968,8 @@ test "a missing open day is still refused, or taken as --gaps says" with scenari
     expect_report("Tea,3,6,5,5,0", rows, "--closed Sun --gaps zero", as_zero)
     expect run_command("items sales --closed Sun") == refusal(
       1,
-      "sales: Tea has no row for 2026-12-23. "
-        + "Say what a missing day means, with --gaps zero or --gaps unavailable",
+      "sales: Tea has no row for 2026-12-23 (Wed). Name closed weekdays with --closed, "
+        + "or say what a missing day means with --gaps zero or --gaps unavailable",
     )
   })
 }
@@ -1214,5 +1214,17 @@ test "an option that's given twice is refused, even with the same value" with sc
   with_tool(() => {
     expect run_command("{option} {value} items sales {again}")
       == refusal(2, "{option} was given twice (see --help)")
+  })
+}
+
+test "a file with no Sundays is pointed to --closed" with scenarios {
+  with_tool(() => {
+    write_file("items", "{items.lines()[0]}\nTea,2,1,5,0,0")
+    write_file("sales", "{sales.lines()[0]}\n{rows_of("Tea", trading(17, [2], [5]))}")
+    expect run_command("items sales") == refusal(
+      1,
+      "sales: Tea has no row for 2026-12-20 (Sun). Name closed weekdays with --closed, "
+        + "or say what a missing day means with --gaps zero or --gaps unavailable",
+    )
   })
 }
