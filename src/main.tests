@@ -1228,3 +1228,24 @@ test "a file with no Sundays is pointed to --closed" with scenarios {
     )
   })
 }
+
+test "a shop that's refused for its closed days can learn them all from the messages" (
+  closed: Weekdays,
+) with scenarios {
+  // Two weeks from a Monday, with rows before and after them.
+  weeks = trading(14, [2], closed.weekdays.map(day => Int(day)))
+  rows = rows_of("tea", selling([2]) + weeks + selling([2]), 28)
+  with_tool(() => {
+    write_file("sales", "{sales.lines()[0]}\n{rows}")
+    var named = List<Weekday>(), outcome = run_command("items sales")
+    while outcome.exit_code != 0 {
+      expect outcome.exit_code == 1 and outcome.stderr.contains("--closed")
+      shown = Weekday.all.filter(day => outcome.stderr.contains("({day.title})"))
+      expect shown.size == 1 and not named.has(shown[0])
+      named.push(shown[0])
+      outcome = run_command("items sales --closed '{Weekdays { weekdays: named }}'")
+    }
+
+    expect named == Weekday.all.filter(day => closed.has(day))
+  })
+}
