@@ -164,8 +164,9 @@ fn entry_for(item: Item, sales: Sales, options: Options) -> Entry {
   closed = options.closed_days()
   days = history.days(first, sales.last_date, options.gaps, closed) catch missing {
     fail Failure.invalid_input(
-      "{options.sales.text()}: {item.name} has no row for {missing.date}. "
-        + "Say what a missing day means, with --gaps zero or --gaps unavailable"
+      "{options.sales.text()}: {item.name} has no row for {missing.date} "
+        + "({weekday_of(missing.date).title}). Name closed weekdays with --closed, "
+        + "or say what a missing day means with --gaps zero or --gaps unavailable"
     )
   }
 
