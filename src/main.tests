@@ -98,84 +98,6 @@ test "the whole report for a small shop" with scenarios {
   })
 }
 
-test "a day that sold out doesn't hide a shortage" with scenarios {
-  tea = times(23, "10,yes") + selling([6, 13]) + times(1, "9,no") + selling([12, 6])
-  expected = """
-    Advice from sales up to 2026-12-31
-    Item  Model       Days used  Days out  Per day  Level  On hand  On order  Reorder
-    Tea   bell curve         27         1     9.89     31       40         0  in about 1 day
-
-    Replay from 2026-11-06
-    Item  Days  Orders  Sold  Days short  Units short
-    Tea     28      28   273           1            4
-
-    Shortages in the replay
-    Item  Date        Units short
-    Tea   2026-12-30            4
-
-    Warnings
-    Tea  its level rests on only 27 days; the replay takes average sales for 1 day out
-
-    """
-  with_tool(() => expect_report("Tea,2,1,25,40,0", rows_of("Tea", tea), "", expected))
-}
-
-test "a delivery arrives during days out" with scenarios {
-  honey = times(20, "1,yes") + selling([6]) + times(30, "0,no") + selling([6, 1, 1, 1, 1])
-  expected = """
-    Advice from sales up to 2026-12-31
-    Item   Model    Days used  Days out  Per day  Level  On hand  On order  Reorder
-    Honey  Poisson         26        30     1.38     13        5         0  now: buy 8 packs (8 units)
-
-    Replay from 2026-11-06
-    Item   Days  Orders  Sold  Days short  Units short
-    Honey    56      56    78           0            0
-
-    The replay found no shortages.
-
-    Warnings
-    Honey  its level rests on only 26 days; the replay takes average sales for 30 days out
-
-    """
-  with_tool(() => expect_report("Honey,4,1,2,5,0", rows_of("Honey", honey), "", expected))
-}
-
-test "days out are replayed at the average, unless no recent day counts" with scenarios {
-  saffron = selling([0, 1, 0, 0])
-    + times(1, "0,no")
-    + selling([0, 1, 0, 0, 1, 0, 0, 1])
-    + times(2, "0,no")
-    + times(1, "")
-    + selling([0, 2, 0])
-    + times(2, "")
-  mace = selling([2, 1, 3, 2]) + times(1, "0,no") + times(8, "") + times(1, "0,no")
-  expected = """
-    Advice from sales up to 2026-12-31
-    Item     Model    Days used  Days out  Per day  Level  On hand  On order  Reorder
-    Saffron  Poisson         15         6     0.40      3        1         0  now: buy 1 pack (2 units)
-    Mace     Poisson          4        10     2.00      8        9         0  in about 1 day
-
-    Replay from 2026-12-25
-    Item     Days  Orders  Sold  Days short  Units short
-    Saffron     7       2     4           0            0
-
-    The replay found no shortages.
-
-    Warnings
-    Saffron  its level rests on only 15 days; the replay takes average sales for 4 days out
-    Mace     its level rests on only 4 days; no recent day could be replayed
-
-    """
-  with_tool(
-    () => expect_report(
-      "Saffron,3,2,10,1,0\nMace,1,1,5,9,0",
-      rows_of("Saffron", saffron) + rows_of("Mace", mace),
-      "--replay-weeks 1 --gaps unavailable",
-      expected,
-    )
-  )
-}
-
 test "a missing day is refused until the buyer says what it means" with scenarios {
   with_tool(() => {
     write_file("sales", "item,date,sold,available\ntea,2020-03-01,1,yes\ntea,2020-03-03,2,yes\n")
@@ -230,65 +152,6 @@ test "days taken as out are counted within the history, for items with advice" w
   })
 }
 
-test "the history and the replay are whole weeks that end on the last date" with scenarios {
-  with_tool(() => {
-    write_file("sales", "item,date,sold,available\ntea,2018-01-01,500,yes\ntea,2020-03-05,0,yes\n")
-    expect tea_rows("--gaps zero") == ["tea Poisson 364 0 0.00 0 3 5 not needed", "tea 56 0 0 0 0"]
-    expect tea_rows("--gaps zero --history-weeks 3 --replay-weeks 1")
-      == ["tea Poisson 21 0 0.00 0 3 5 not needed", "tea 7 0 0 0 0"]
-  })
-}
-
-test "a history of four weeks is replayed in full, with no other option" with scenarios {
-  week = selling([20, 22, 19, 21, 18, 20, 20])
-  milk = times(7, "50,yes") + week + week + week + week
-  expected = """
-    Advice from sales up to 2026-12-31
-    Item  Model       Days used  Days out  Per day  Level  On hand  On order  Reorder
-    Milk  bell curve         28         0    20.00     63       30         0  now: buy 3 packs (36 units)
-
-    Replay from 2026-12-04
-    Item  Days  Orders  Sold  Days short  Units short
-    Milk    28      28   560           0            0
-
-    The replay found no shortages.
-
-    """
-  with_tool(
-    () => expect_report("Milk,2,12,5,30,0", rows_of("Milk", milk), "--history-weeks 4", expected)
-  )
-}
-
-// These are on both sides of the replay's default, and of the history's.
-type SomeWeeks = Int where 1 <= it <= 60
-
-test "only a replay that was asked for is refused as too long" (
-  history_weeks: SomeWeeks?,
-  replay_weeks: SomeWeeks?,
-) with scenarios {
-  var command = "items sales"
-  if history_weeks is some(weeks) { command.add(" --history-weeks {weeks}") }
-  if replay_weeks is some(weeks) { command.add(" --replay-weeks {weeks}") }
-  learned: Int = history_weeks else 52
-  replayed: Int = replay_weeks else min(learned, 8)
-  start = Date.of(2020, 3, 6)?.plus_days(-7 * replayed) else panic("it's a recent date")
-  with_tool(() => {
-    outcome = run_command(command)
-    if replayed > learned {
-      expect outcome == refusal(2, "--replay-weeks is more than --history-weeks (see --help)")
-    } else {
-      expect outcome.exit_code == 0 and outcome.stdout.contains("\nReplay from {start}\n")
-    }
-  })
-}
-
-test "sales on the calendar's first day have no earlier weeks" with scenarios {
-  with_tool(() => {
-    write_file("sales", "item,date,sold,available\ntea,0000-01-01,2,yes\n")
-    expect tea_rows("")[0].starts_with("tea Poisson 1 0 2.00 15 ")
-  })
-}
-
 test "sales of an item that isn't listed are pointed out" with scenarios {
   with_tool(() => {
     usual = run_command("items sales").stdout
@@ -330,19 +193,6 @@ test "a sale may be dated tomorrow in UTC, and no later" with scenarios {
     expect run_command("items sales").stdout.starts_with("Advice from sales up to 2027-03-02\n")
     write_file("sales", "item,date,sold,available\ntea,2027-03-03,1,yes\n")
     expect run_command("items sales") == refusal(1, "sales: 2027-03-03 is in the future, on line 2")
-  })
-}
-
-test "a period is from 1 to 5,200 weeks, and all of the history can be replayed" with scenarios {
-  with_tool(() => {
-    for weeks in [1, 5200] {
-      expect tea_rows("--history-weeks {weeks} --replay-weeks {weeks}") == tea_rows("")
-    }
-
-    for options in ["--replay-weeks 0", "--history-weeks 5201"] {
-      outcome = run_command("items sales {options}")
-      expect outcome.exit_code == 2 and outcome.stderr.contains("1 to 5200")
-    }
   })
 }
 

@@ -29,10 +29,29 @@ pub data Shop {
   extra_sales: List<Text> = [],  // These rows end the sales file, just as they're written.
 }
 
+// Tea and jam, with these days, for a test that doesn't depend on the items' terms.
+pub fn tea_and_jam(tea: [Sale], jam: [Sale] = []) -> Shop {
+  Shop { items: [("tea,4,6,5,3,5", tea), ("jam,1,4,10,9,0", jam)] }
+}
+
+// Tea was unavailable for two of its five days.
+pub fn small_shop() -> Shop {
+  shop = tea_and_jam([:yes(1), :no(0), :yes(2), :no(0), :yes(3)], selling([1, 1]))
+  Shop { ..shop, tonight: Date { year: 2020, month: 3, day: 5 } }
+}
+
 // Runs the tool, with --suppliers if the shop has any.
 pub fn Shop.run(self, options: Str = "") -> CommandResult {
   suppliers = if @suppliers.is_empty() { "" } else { "--suppliers suppliers" }
   run_on(@files(), "items sales {suppliers} {options}")
+}
+
+// Runs the tool, and returns tea's rows of the advice and the replay, with single spaces.
+pub fn Shop.tea_rows(self, options: Str = "") -> List<Text> {
+  outcome = @run(options)
+  expect outcome.exit_code == 0
+  rows = outcome.stdout.lines().filter(line => line.starts_with("tea"))
+  rows.first_items(2).map(line => line.words().list().join(" "))
 }
 
 pub fn Shop.files(self) -> Map<Text, Text> {
@@ -69,3 +88,7 @@ fn csv_file(headings: Str, rows: [Text]) -> Text {
 
 // A run that prints just this report.
 pub fn success(report: Str) -> CommandResult { CommandResult { stdout: report } }
+
+pub fn refusal(exit_code: Int, message: Str) -> CommandResult {
+  CommandResult { exit_code, stderr: "reorder: {message}\n" }
+}
