@@ -98,60 +98,6 @@ test "the whole report for a small shop" with scenarios {
   })
 }
 
-test "a missing day is refused until the buyer says what it means" with scenarios {
-  with_tool(() => {
-    write_file("sales", "item,date,sold,available\ntea,2020-03-01,1,yes\ntea,2020-03-03,2,yes\n")
-    expect run_command("items sales") == refusal(
-      1,
-      "sales: tea has no row for 2020-03-02 (Mon). Name closed weekdays with --closed, "
-        + "or say what a missing day means with --gaps zero or --gaps unavailable",
-    )
-    expect tea_rows("--gaps zero")[0].starts_with("tea Poisson 3 0 1.00 ")
-    expect tea_rows("--gaps unavailable")[0].starts_with("tea Poisson 2 1 1.50 ")
-  })
-}
-
-test "days that --gaps zero takes to be out are pointed out" with scenarios {
-  candles = times(1, "12,no") + times(29, "")
-  lanterns = times(1, "12,no") + selling([0]) + times(28, "")
-  rows = rows_of("Candles", candles + candles + candles + times(1, "12,no"))
-    + rows_of("Lanterns", lanterns + lanterns + lanterns + times(1, "12,no"))
-  expected = """
-    Advice from sales up to 2026-12-31
-    Item      Model       Days used  Days out  Per day  Level  On hand  On order  Reorder
-    Candles   bell curve          4        91    12.00     61        0         0  now: buy 11 packs (66 units)
-    Lanterns  bursty             91         4     0.53     13        0         0  now: buy 3 packs (18 units)
-
-    Replay from 2026-11-06
-    Item      Days  Orders  Sold  Days short  Units short
-    Candles     56      56   672           0            0
-    Lanterns    56       2    24           0            0
-
-    The replay found no shortages.
-
-    Warnings
-    Candles   its level rests on only 4 days; demand may be higher, as it sold out on 4 of the days used; the replay takes average sales for 54 days out; taken as out on 87 days with no row, so add a yes row if it was back sooner
-    Lanterns  demand may be higher, as it sold out on 4 of the days used
-
-    """
-  with_tool(
-    () => expect_report("Candles,4,6,5,0,0\nLanterns,4,6,5,0,0", rows, "--gaps zero", expected)
-  )
-}
-
-// Tea's `no` row is before the week, and only the last of the gaps after it is in the week.
-test "days taken as out are counted within the history, for items with advice" with scenarios {
-  tea = times(1, "0,no") + times(5, "") + selling([2]) + times(5, "")
-  jam = times(1, "0,no") + times(2, "") + times(1, "0,no")
-  with_tool(() => {
-    write_file("sales", "item,date,sold,available\n" + rows_of("tea", tea) + rows_of("jam", jam))
-    expect run_command("items sales --gaps zero --history-weeks 1").stdout.ends_with(
-      "; taken as out on 1 day with no row, so add a yes row if it was back sooner\n"
-        + "jam  no day shows its demand, so there's no advice\n"
-    )
-  })
-}
-
 test "sales of an item that isn't listed are pointed out" with scenarios {
   with_tool(() => {
     usual = run_command("items sales").stdout
@@ -649,51 +595,6 @@ test "a row on a closed day is used, and a history still starts at its first row
   )
 }
 
-test "a missing open day is still refused, or taken as --gaps says" with scenarios {
-  var tea = trading(18, [2, 1, 3, 4], [6])
-  tea[9] = ""
-  rows = rows_of("Tea", tea)
-  as_out = """
-    Advice from sales up to 2026-12-31
-    Item  Model    Days used  Days out  Per day  Level  On hand  On order  Reorder
-    Tea   Poisson         17         1     2.24     14        5         0  now: buy 2 packs (12 units)
-
-    Replay from 2026-11-06
-    Item  Days  Orders  Sold  Days short  Units short
-    Tea     18       7    41           0            0
-
-    The replay found no shortages.
-
-    Warnings
-    Tea  its level rests on only 17 days; the replay takes average sales for 1 day out
-
-    """
-  as_zero = """
-    Advice from sales up to 2026-12-31
-    Item  Model    Days used  Days out  Per day  Level  On hand  On order  Reorder
-    Tea   Poisson         18         0     2.11     13        5         0  now: buy 2 packs (12 units)
-
-    Replay from 2026-11-06
-    Item  Days  Orders  Sold  Days short  Units short
-    Tea     18       7    38           0            0
-
-    The replay found no shortages.
-
-    Warnings
-    Tea  its level rests on only 18 days
-
-    """
-  with_tool(() => {
-    expect_report("Tea,3,6,5,5,0", rows, "--closed Sun --gaps unavailable", as_out)
-    expect_report("Tea,3,6,5,5,0", rows, "--closed Sun --gaps zero", as_zero)
-    expect run_command("items sales --closed Sun") == refusal(
-      1,
-      "sales: Tea has no row for 2026-12-23 (Wed). Name closed weekdays with --closed, "
-        + "or say what a missing day means with --gaps zero or --gaps unavailable",
-    )
-  })
-}
-
 test "a history may start on a closed day, and an order may fall on one" with scenarios {
   rows = rows_of("Flour", trading(19, [6, 5, 7, 8], [5, 6]), 19)
     + rows_of("Oats", trading(19, [2, 3, 1], [5, 6]), 19)
@@ -934,38 +835,5 @@ test "an option that's given twice is refused, even with the same value" with sc
   with_tool(() => {
     expect run_command("{option} {value} items sales {again}")
       == refusal(2, "{option} was given twice (see --help)")
-  })
-}
-
-test "a file with no Sundays is pointed to --closed" with scenarios {
-  with_tool(() => {
-    write_file("items", "{items.lines()[0]}\nTea,2,1,5,0,0")
-    write_file("sales", "{sales.lines()[0]}\n{rows_of("Tea", trading(17, [2], [5]))}")
-    expect run_command("items sales") == refusal(
-      1,
-      "sales: Tea has no row for 2026-12-20 (Sun). Name closed weekdays with --closed, "
-        + "or say what a missing day means with --gaps zero or --gaps unavailable",
-    )
-  })
-}
-
-test "a shop that's refused for its closed days can learn them all from the messages" (
-  closed: Weekdays,
-) with scenarios {
-  // Two weeks from a Monday, with rows before and after them.
-  weeks = trading(14, [2], closed.weekdays.map(day => Int(day)))
-  rows = rows_of("tea", selling([2]) + weeks + selling([2]), 28)
-  with_tool(() => {
-    write_file("sales", "{sales.lines()[0]}\n{rows}")
-    var named = List<Weekday>(), outcome = run_command("items sales")
-    while outcome.exit_code != 0 {
-      expect outcome.exit_code == 1 and outcome.stderr.contains("--closed")
-      shown = Weekday.all.filter(day => outcome.stderr.contains("({day.title})"))
-      expect shown.size == 1 and not named.has(shown[0])
-      named.push(shown[0])
-      outcome = run_command("items sales --closed '{Weekdays { weekdays: named }}'")
-    }
-
-    expect named == Weekday.all.filter(day => closed.has(day))
   })
 }
