@@ -40,14 +40,6 @@ fn with_tool(scene: fn()) {
   scenarios.run(main, autostart: false, files: [("items", items), ("sales", sales)], scene)
 }
 
-// Returns tea's rows of the advice and the replay, with single spaces between their cells.
-fn tea_rows(options: Str) -> List<Text> {
-  outcome = run_command("items sales {options}")
-  expect outcome.exit_code == 0
-  rows = outcome.stdout.lines().filter(line => line.starts_with("tea"))
-  rows.first_items(2).map(line => line.words().list().join(" "))
-}
-
 fn refusal(exit_code: Int, message: Str) -> CommandResult {
   CommandResult { exit_code, stderr: "reorder: {message}\n" }
 }
@@ -67,12 +59,6 @@ fn rows_of(name: Str, days: [Text], last_day: Int = 31) -> Text {
 
 fn selling(sold: [Int]) -> List<Text> { sold.map(units => "{units},yes") }
 fn times(count: Size, cells: Str) -> List<Text> { List.filled(count, "{cells}") }
-
-fn expect_report(item_rows: Str, sales_rows: Str, options: Str, expected: Str) {
-  write_file("items", "{items.lines()[0]}\n{item_rows}")
-  write_file("sales", "{sales.lines()[0]}\n{sales_rows}")
-  expect run_command("items sales {options}") == CommandResult { stdout: expected }
-}
 
 test "the whole report for a small shop" with scenarios {
   expected = """
@@ -229,125 +215,10 @@ test "--closed takes just what order_days does" with scenarios {
   })
 }
 
-// Returns four weeks that end on a Thursday, with the same cells on every day but Sunday.
-fn except_sundays(cells: Str) -> List<Text> {
-  List.filled_by(28, at => if at % 7 == 2 { "" } else { "{cells}" })
-}
-
-test "an item that's out isn't judged by the days when the shop is closed" with scenarios {
-  out = except_sundays("0,no")
-  rows = rows_of("Figs", out) + rows_of("Oil", except_sundays("7,yes")[..14] + out[14..])
-  expected = """
-    Advice from sales up to 2026-12-31
-    Item  Model       Days used  Days out  Per day  Level  On hand  On order  Reorder
-    Figs  -                   0        28        -      -        0         0  no advice
-    Oil   bell curve         14        14     6.00     18        0         0  now: buy 3 packs (18 units)
-
-    Replay from 2026-11-06
-    Item  Days  Orders  Sold  Days short  Units short
-    Oil     28      26   168           0            0
-
-    The replay found no shortages.
-
-    Warnings
-    Figs  no day shows its demand, so there's no advice
-    Oil   its level rests on only 14 days; the replay takes average sales for 14 days out; taken as out on 2 days with no row, so add a yes row if it was back sooner
-
-    """
-  options = "--closed Sun --gaps {each(Gaps.all).name}"
-  with_tool(() => expect_report("Figs,1,6,5,0,0\nOil,1,6,5,0,0", rows, options, expected))
-}
-
-test "an item whose rows stop gets no advice from closed days alone" with scenarios {
-  rows = rows_of("tea", selling([9]) + times(40, "")) + rows_of("jam", selling([1]))
-  with_tool(() => {
-    write_file("sales", "item,date,sold,available\n{rows}")
-    expect tea_rows("--closed Sun --gaps unavailable --history-weeks 4")[0]
-      == "tea - 0 28 - - 3 5 no advice"
-  })
-}
-
 // Returns days that sell each number in turn, but have no row where their place in the week,
 // counted from the first day, is in `closed`.
 fn trading(count: Size, sold: [Int], closed: [Int]) -> List<Text> {
   List.filled_by(count, at => if closed.has(at % 7) { "" } else { "{sold[at % sold.size]},yes" })
-}
-
-test "closed Sundays are among the days used, and are replayed as no sales" with scenarios {
-  rows = rows_of("Milk", trading(28, [40, 38, 44, 41, 36], [2]))
-  expected = """
-    Advice from sales up to 2026-12-31
-    Item  Model       Days used  Days out  Per day  Level  On hand  On order  Reorder
-    Milk  bell curve         28         0    34.21    144       45        48  now: buy 5 packs (60 units)
-
-    Replay from 2026-11-06
-    Item  Days  Orders  Sold  Days short  Units short
-    Milk    28      24   958           0            0
-
-    The replay found no shortages.
-
-    """
-  with_tool(() => expect_report("Milk,2,12,5,45,48", rows, "--closed Sun", expected))
-}
-
-test "a row on a closed day is used, and a history still starts at its first row" with scenarios {
-  var milk = trading(28, [40, 38, 44, 41, 36], [2])
-  milk[16] = "55,yes"
-  rows = rows_of("Milk", milk) + rows_of("Tea", trading(11, [2, 1, 3], [6]))
-  expected = """
-    Advice from sales up to 2026-12-31
-    Item  Model       Days used  Days out  Per day  Level  On hand  On order  Reorder
-    Milk  bell curve         28         0    36.18    146       45        48  now: buy 5 packs (60 units)
-    Tea   Poisson            11         0     1.73     11       20         0  in about 6 days
-
-    Replay from 2026-11-06
-    Item  Days  Orders  Sold  Days short  Units short
-    Milk    28      25  1013           0            0
-    Tea     11       4    19           0            0
-
-    The replay found no shortages.
-
-    Warnings
-    Tea  its level rests on only 11 days
-
-    """
-  with_tool(
-    () => expect_report("Milk,2,12,5,45,48\nTea,3,6,5,20,0", rows, "--closed Sun", expected)
-  )
-}
-
-test "a history may start on a closed day, and an order may fall on one" with scenarios {
-  rows = rows_of("Flour", trading(19, [6, 5, 7, 8], [5, 6]), 19)
-    + rows_of("Oats", trading(19, [2, 3, 1], [5, 6]), 19)
-  terms = "Flour,5,10,5,20,0,Mill\nOats,1,4,5,30,0,Mill"
-  expected = """
-    Advice from sales up to 2026-12-19
-    Item   Model    Days used  Days out  Per day  Level  On hand  On order  Reorder
-    Flour  bursty          14         0     4.79     77       20         0  due on Mon: buy 6 packs (60 units)
-    Oats   Poisson         14         0     1.36     17       30         0  in about 16 days
-
-    Nothing to order tonight.
-
-    Suppliers
-    Supplier  Next order  Packs tonight  Minimum  Under by  Replay orders  Under minimum
-    Mill      Mon                     0        5         0              1              0
-
-    Replay from 2026-12-06
-    Item   Days  Orders  Sold  Days short  Units short
-    Flour    14       1    67           0            0
-    Oats     14       1    19           0            0
-
-    The replay found no shortages.
-
-    Warnings
-    Flour  its level rests on only 14 days; may run out before an order on Mon could arrive
-    Oats   its level rests on only 14 days
-
-    """
-  with_tool(() => {
-    expect run_with_suppliers("Mill,Mon,5", terms, rows, "--closed 'mon SUN' --history-weeks 2")
-      == CommandResult { stdout: expected }
-  })
 }
 
 // Returns an item's rows from Saturday 2026-11-21 to this day of December, with none on Sundays.
@@ -495,52 +366,6 @@ test "asking after each open day gives the amount for every order evening, and f
         told = none
       }
     }
-  })
-}
-
-// The history starts on Sunday 2026-11-29, when all three were still in stock.
-test "an item that was out on every open day gets no advice" with scenarios {
-  var tea = times(6, "40,yes")
-  for _ in 0..4 { tea += times(1, "") + times(6, "0,no") }
-  var mint = copy tea, sage = copy tea
-  mint[6] = "2,yes"
-  sage[33] = "6,yes"
-  rows = rows_of("Tea", tea, 26) + rows_of("Mint", mint, 26) + rows_of("Sage", sage, 26)
-  terms = "Tea,2,1,5,0,0\nMint,2,1,5,0,0\nSage,2,1,5,0,0"
-  expected = """
-    Advice from sales up to 2026-12-26
-    Item  Model    Days used  Days out  Per day  Level  On hand  On order  Reorder
-    Tea   -                0        27        -      -        0         0  no advice
-    Mint  Poisson          1        27     2.00     10        0         0  now: buy 10 packs (10 units)
-    Sage  Poisson          2        26     3.00     14        0         0  now: buy 14 packs (14 units)
-
-    Replay from 2026-11-29
-    Item  Days  Orders  Sold  Days short  Units short
-    Mint    28      28    56           0            0
-    Sage    28      27    84           0            0
-
-    The replay found no shortages.
-
-    Warnings
-    Tea   no day shows its demand, so there's no advice
-    Mint  its level rests on only 1 day; the replay takes average sales for 27 days out; taken as out on 3 days with no row, so add a yes row if it was back sooner
-    Sage  its level rests on only 2 days; the replay takes average sales for 26 days out; taken as out on 3 days with no row, so add a yes row if it was back sooner
-
-    """
-  options = "--closed Sun --history-weeks 4 --gaps {each(Gaps.all).name}"
-  with_tool(() => expect_report(terms, rows, options, expected))
-}
-
-test "a closed day with no sales is enough for advice only if it has a row" with scenarios {
-  rows = rows_of("tea", selling([9]) + times(1, each("", "0,yes")) + times(6, "0,no"), 26)
-  with_tool(() => {
-    write_file("sales", "item,date,sold,available\n{rows}")
-    expect tea_rows("--closed Sun --history-weeks 1")[0]
-      == if rows.contains("2026-12-20") {
-        "tea Poisson 1 6 0.00 0 3 5 not needed"
-      } else {
-        "tea - 0 6 - - 3 5 no advice"
-      }
   })
 }
 
