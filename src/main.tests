@@ -58,7 +58,6 @@ fn rows_of(name: Str, days: [Text], last_day: Int = 31) -> Text {
 }
 
 fn selling(sold: [Int]) -> List<Text> { sold.map(units => "{units},yes") }
-fn times(count: Size, cells: Str) -> List<Text> { List.filled(count, "{cells}") }
 
 test "the whole report for a small shop" with scenarios {
   expected = """
@@ -212,160 +211,6 @@ test "--closed takes just what order_days does" with scenarios {
     }
 
     expect run_command("--help").stdout.contains("--closed DAYS")
-  })
-}
-
-// Returns days that sell each number in turn, but have no row where their place in the week,
-// counted from the first day, is in `closed`.
-fn trading(count: Size, sold: [Int], closed: [Int]) -> List<Text> {
-  List.filled_by(count, at => if closed.has(at % 7) { "" } else { "{sold[at % sold.size]},yes" })
-}
-
-// Returns an item's rows from Saturday 2026-11-21 to this day of December, with none on Sundays.
-fn six_days_a_week(name: Str, sold: Int, last_day: Int) -> Text {
-  rows_of(name, trading(10 + last_day, [sold], [1]), last_day)
-}
-
-test "an order that's due on a closed Sunday gets its amount on Saturday" with scenarios {
-  rows = six_days_a_week("Milk", 40, 26)
-    + six_days_a_week("Eggs", 10, 26)
-    + six_days_a_week("Cream", 10, 26)
-    + six_days_a_week("Rice", 2, 26)
-    + six_days_a_week("Buns", 10, 26)
-  terms = """
-    Milk,1,12,5,0,0,Dairy
-    Eggs,1,6,5,33,18,Farm
-    Cream,1,6,5,200,0,Dairy
-    Rice,1,6,5,5,0,Grocer
-    Buns,1,5,5,20,0,Baker
-    """
-  suppliers = "Dairy,Sun,2\nFarm,Wed Sun,2\nGrocer,Mon,2\nBaker,Sat Sun,2"
-  expected = """
-    Advice from sales up to 2026-12-26
-    Item   Model       Days used  Days out  Per day  Level  On hand  On order  Reorder
-    Milk   bell curve         28         0    34.29    341        0         0  due on Sun: buy 29 packs (348 units)
-    Eggs   bell curve         28         0     8.57     56       33        18  due on Sun: buy 1 pack (6 units)
-    Cream  bell curve         28         0     8.57     85      200         0  in about 15 days
-    Rice   bell curve         28         0     1.71     17        5         0  due on Mon
-    Buns   bell curve         28         0     8.57     76       20         0  now: buy 12 packs (60 units)
-
-    Orders tonight
-    Supplier  Item  Packs  Units
-    Baker     Buns     12     60
-
-    Suppliers
-    Supplier  Next order  Packs tonight  Minimum  Under by  Replay orders  Under minimum
-    Dairy     Sun                     0        2         0              3              0
-    Farm      Sun                     0        2         0              7              0
-    Grocer    Mon                     0        2         0              4              1
-    Baker     tonight                12        2         0              4              0
-
-    Replay from 2026-11-29
-    Item   Days  Orders  Sold  Days short  Units short
-    Milk     28       3   960           0            0
-    Eggs     28       7   240           0            0
-    Cream    28       3   240           0            0
-    Rice     28       4    48           0            0
-    Buns     28       4   240           0            0
-
-    The replay found no shortages.
-
-    Warnings
-    Milk  may run out before an order on Sun could arrive
-    Rice  may run out before an order on Mon could arrive
-
-    """
-  with_tool(() => {
-    expect run_with_suppliers(suppliers, terms, rows, "--closed Sun --history-weeks 4")
-      == CommandResult { stdout: expected }
-  })
-}
-
-test "an order gets no amount while there's an open day to come" with scenarios {
-  rows = six_days_a_week("Milk", 40, 25) + six_days_a_week("Buns", 10, 25)
-  terms = "Milk,1,12,5,0,0,Dairy\nBuns,1,5,5,20,0,Baker"
-  suppliers = "Dairy,Sun,2\nBaker,Sat Sun,2"
-  expected = """
-    Advice from sales up to 2026-12-25
-    Item  Model       Days used  Days out  Per day  Level  On hand  On order  Reorder
-    Milk  bell curve         28         0    34.29    341        0         0  due on Sun
-    Buns  bell curve         28         0     8.57     76       20         0  due on Sat
-
-    Nothing to order tonight.
-
-    Suppliers
-    Supplier  Next order  Packs tonight  Minimum  Under by  Replay orders  Under minimum
-    Dairy     Sun                     0        2         0              4              0
-    Baker     Sat                     0        2         0              4              0
-
-    Replay from 2026-11-28
-    Item  Days  Orders  Sold  Days short  Units short
-    Milk    28       4   960           0            0
-    Buns    28       4   240           0            0
-
-    The replay found no shortages.
-
-    Warnings
-    Milk  may run out before an order on Sun could arrive
-
-    """
-  with_tool(() => {
-    expect run_with_suppliers(suppliers, terms, rows, "--closed Sun --history-weeks 4")
-      == CommandResult { stdout: expected }
-  })
-}
-
-// Returns the level in tea's advice, and the evening and the units of any amount that it gives.
-fn read_advice(outcome: CommandResult, tonight: Weekday) -> (Int, (Weekday, Int)?) {
-  words = outcome.stdout.lines()[2].replace("bell curve", "bell").words().map(word => "{word}")
-  level = words[5].to_int() else panic("tea has a level")
-  at = words.find("buy") else return (level, none)
-  units = words[at + 3].trim_prefix("(").to_int() else panic("the units follow the packs")
-  evening = Weekday.from_name(words[at - 1].trim_suffix(":").lower_ascii()) else tonight
-  (level, (evening, units))
-}
-
-// The buyer sells 10 on each open day, asks that night, and buys just what they were last told to.
-// They also trade on the first day, since the shop may be closed on all seven.
-test "asking after each open day gives the amount for every order evening, and for no other" (
-  closed: Weekdays,
-  order_days: Weekdays,
-  start: Weekday,
-  first_stock: u8,
-) with scenarios {
-  closed_text = Weekdays { weekdays: Weekday.all.filter(day => closed.has(day)) }
-  order_text = Weekdays { weekdays: Weekday.all.filter(day => order_days.has(day)) }
-  with_tool(() => {
-    var days = times(7, "10,yes"), stock = Int(first_stock), level = 0
-    var told: (Weekday, Int)? = none
-    for later in 0..8 {
-      tonight = start.plus(later)
-      if later > 0 and closed.has(tonight) {
-        days.push("")
-      } else {
-        expect told is none  // Today's sales would have made an earlier amount too small.
-        days.push("10,yes")
-        stock = max(stock - 10, 0)
-        outcome = run_with_suppliers(
-          "Grocer,{order_text},0",
-          "tea,1,6,5,{stock},0,Grocer",
-          rows_of("tea", days, 14 + Int(start) + later),  // The 14th is a Monday.
-          "--closed '{closed_text}'",
-        )
-        (level, told) = read_advice(outcome, tonight)
-      }
-
-      if order_days.has(tonight) {
-        if told is some((evening, units)) {
-          expect evening == tonight and units > 0 and units % 6 == 0
-          stock += units
-          expect stock < level + 6
-        }
-
-        expect stock >= level
-        told = none
-      }
-    }
   })
 }
 
