@@ -64,6 +64,8 @@ pub fn Shop.files(self) -> Map<Text, Text> {
   ])
 }
 
+pub fn Shop.file(self, name: Str) -> Text { @files().get(name) else panic("there's no such file") }
+
 fn Shop.sales_rows(self) -> List<Text> {
   var rows = List<Text>()
   for (row, days) in @items {
