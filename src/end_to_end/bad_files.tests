@@ -23,6 +23,11 @@ test "a bad available cell is told to be yes or no, with its file, column and li
     == refusal(1, "sales: available: must be yes or no, on line 2")
 }
 
+test "a second row for an item's day is refused, even if it's the same" with scenarios {
+  shop = Shop { items: [("Tea,2,1,5,0,0", selling([2]))], extra_sales: ["Tea,2026-12-31,2,yes"] }
+  expect shop.run() == refusal(1, "sales: Tea already has a row for 2026-12-31, on line 3")
+}
+
 // The simulated clock starts on 2027-03-01, just after 09:00 UTC.
 test "a sale may be dated tomorrow in UTC, and no later" with scenarios {
   shop = tea_and_jam(selling([1]))

@@ -144,3 +144,49 @@ test "asking after each open day gives the amount for every order evening, and f
     }
   }
 }
+
+test "an amount is the same whether it's bought now or after two closed days" with scenarios {
+  var flour = selling([1], days: 89)
+  for at in [16, 44, 72] { flour[at] = :yes(14) }
+  shop = Shop {
+    items: [
+      ("Salt,0,1,5,0,0,Mine", selling([1000], days: 40)),
+      ("Sand,0,1,5,0,0,Pit", selling([1000], days: 40)),
+      ("Flour,1,4,15,3,0,Pit", flour),
+    ],
+    suppliers: ["Mine,Sat,10000", "Pit,Mon,0"],
+    tonight: december(26),
+    closed: [:sun, :mon],
+  }
+
+  expected = """
+    Advice from sales up to 2026-12-26
+    Item   Model   Days used  Days out  Per day  Level  On hand  On order  Reorder
+    Salt   bursty         40         0   750.00   7292        0         0  now: buy 7,292 packs (7,292 units)
+    Sand   bursty         40         0   750.00   7292        0         0  due on Mon: buy 7,292 packs (7,292 units)
+    Flour  bursty         89         0     1.17     19        3         0  due on Mon: buy 4 packs (16 units)
+
+    Orders tonight
+    Supplier  Item  Packs  Units
+    Mine      Salt   7292   7292
+
+    Suppliers
+    Supplier  Next order  Packs tonight  Minimum  Under by  Replay orders  Under minimum
+    Mine      tonight              7292    10000      2708              1              1
+    Pit       Mon                     0        0         0              0              0
+
+    Replay from 2026-12-20
+    Item   Days  Orders  Sold  Days short  Units short
+    Salt      7       1  5000           0            0
+    Sand      7       0  5000           0            0
+    Flour     7       0     5           0            0
+
+    The replay found no shortages.
+
+    Warnings
+    Sand   may run out before an order on Mon could arrive
+    Flour  its level was raised from 16, which past sales outran in 24 of 82 stretches; may run out before an order on Mon could arrive
+
+    """
+  expect shop.run("--closed 'Sun Mon' --gaps refuse --replay-weeks 1") == success(expected)
+}

@@ -127,3 +127,61 @@ test "days taken as out are counted within the history, for items with advice" w
         + "jam  no day shows its demand, so there's no advice\n"
     )
 }
+
+// Tea has no row on Saturday the 19th, and Jam none on Monday the 21st. Figs is back on the Sunday.
+test "only --gaps zero has an open day among those that are taken as out" with scenarios {
+  weekdays = selling([2], days: 5)
+  shop = Shop {
+    items: [
+      ("Tea,1,1,5,4,0", weekdays + no_rows(2) + selling([2], days: 6)),
+      ("Jam,1,1,5,4,0", weekdays + out_for(1) + no_rows(2) + weekdays),
+      ("Figs,1,1,5,4,0", weekdays + out_for(1) + selling([0]) + selling([2], days: 6)),
+    ],
+    tonight: december(26),
+  }
+
+  as_out = """
+    Advice from sales up to 2026-12-26
+    Item  Model       Days used  Days out  Per day  Level  On hand  On order  Reorder
+    Tea   bell curve         11         2     2.00      5        4         0  now: buy 1 pack (1 unit)
+    Jam   bell curve         10         3     2.00      5        4         0  now: buy 1 pack (1 unit)
+    Figs  bell curve         12         1     1.83      5        4         0  now: buy 1 pack (1 unit)
+
+    Replay from 2026-11-01
+    Item  Days  Orders  Sold  Days short  Units short
+    Tea     13      13    26           0            0
+    Jam     13      13    26           0            0
+    Figs    13      12    24           0            0
+
+    The replay found no shortages.
+
+    Warnings
+    Tea   its level rests on only 11 days; the replay takes average sales for 2 days out; taken as out on 1 day with no row, so add a yes row if it was back sooner
+    Jam   its level rests on only 10 days; the replay takes average sales for 3 days out; taken as out on 1 day with no row, so add a yes row if it was back sooner
+    Figs  its level rests on only 12 days; the replay takes average sales for 1 day out
+
+    """
+  as_zero = """
+    Advice from sales up to 2026-12-26
+    Item  Model       Days used  Days out  Per day  Level  On hand  On order  Reorder
+    Tea   bell curve         13         0     1.69      5        4         0  now: buy 1 pack (1 unit)
+    Jam   bell curve         10         3     2.00      5        4         0  now: buy 1 pack (1 unit)
+    Figs  bell curve         12         1     1.83      5        4         0  now: buy 1 pack (1 unit)
+
+    Replay from 2026-11-01
+    Item  Days  Orders  Sold  Days short  Units short
+    Tea     13      11    22           0            0
+    Jam     13      13    26           0            0
+    Figs    13      12    24           0            0
+
+    The replay found no shortages.
+
+    Warnings
+    Tea   its level rests on only 13 days
+    Jam   its level rests on only 10 days; the replay takes average sales for 3 days out; taken as out on 2 days with no row, so add a yes row if it was back sooner
+    Figs  its level rests on only 12 days; the replay takes average sales for 1 day out
+
+    """
+  expect shop.run("--closed Sun --gaps unavailable") == success(as_out)
+  expect shop.run("--closed Sun --gaps zero") == success(as_zero)
+}

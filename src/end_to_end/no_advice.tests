@@ -55,3 +55,35 @@ test "an item whose rows stop gets no advice from closed days alone" with scenar
   expect shop.tea_rows("--closed Sun --gaps unavailable --history-weeks 4")[0]
     == "tea - 0 28 - - 3 5 no advice"
 }
+
+test "in a shop that's always closed, advice takes a row within the history" with scenarios {
+  shop = Shop {
+    items: [
+      ("Old,1,1,5,0,0", selling([9]) + no_rows(60)),
+      ("Stall,1,1,5,0,0", selling([3]) + no_rows(5) + selling([4])),
+      ("Unsold,1,1,5,0,0", selling([9]) + no_rows(56) + selling([0]) + no_rows(3)),
+    ],
+  }
+
+  expected = """
+    Advice from sales up to 2026-12-31
+    Item    Model    Days used  Days out  Per day  Level  On hand  On order  Reorder
+    Old     -                0         0        -      -        0         0  no advice
+    Stall   bursty           7         0     1.00      7        0         0  now: buy 7 packs (7 units)
+    Unsold  Poisson          7         0     0.00      0        0         0  not needed
+
+    Replay from 2026-12-25
+    Item    Days  Orders  Sold  Days short  Units short
+    Stall      7       2     7           0            0
+    Unsold     7       0     0           0            0
+
+    The replay found no shortages.
+
+    Warnings
+    Old     no day shows its demand, so there's no advice
+    Stall   its level rests on only 7 days
+    Unsold  its level rests on only 7 days
+
+    """
+  expect shop.run("--closed 'Mon Tue Wed Thu Fri Sat Sun' --history-weeks 1") == success(expected)
+}
