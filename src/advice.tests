@@ -1,31 +1,17 @@
+import ./helpers { date_of, days_of, no_replay, tea }
 import ./quantities { DailyUnits, Risk }
 import ./replay { Shortage }
 import ./schedule { Weekdays }
 
 const thursday = Date { year: 2026, month: 12, day: 31 }
 
-fn date_of(index: Int) -> Date {
-  Date.of(2026, 3, 1)?.plus_days(index) else panic("it's soon after March 2026")
-}
-
-// None stands for a day when the item was unavailable.
-fn days_of(sales: [DailyUnits?]) -> List<Day> {
-  List.filled_by(sales.size, index => {
-    Day { date: date_of(index), sold: sales[index] else 0, was_available: sales[index] is not none }
-  })
-}
-
-fn tea() -> Item {
-  Item { name: "tea", lead_days: 4, pack_size: 6, risk: 5, on_hand: 3, on_order: 5 }
-}
-
 fn apart_from_replay(advice: Advice) -> Advice {
-  Advice { ..advice, days_averaged: 0, replay: Replay { sold: 0, shortages: [], orders: [] } }
+  Advice { ..advice, days_averaged: 0, replay: no_replay }
 }
 
 test "an item is fitted, given a level, ordered and replayed" {
-  // Five days at a Poisson mean of 2 need a level of 15, which is 7 more than the stock.
-  expect advise(tea(), days_of([1, none, 2, none, 3]), date_of(2), thursday) == Advice {
+  // Five days at a Poisson mean of 2 need a level of 15, which is 10 more than the stock.
+  expect advise(tea, days_of([1, none, 2, none, 3]), date_of(2), thursday) == Advice {
     daily: Demand { model: :poisson, mean: 2.0, variance: 2.0 },
     days_used: 3,
     days_sold_out: 0,
@@ -39,41 +25,41 @@ test "an item is fitted, given a level, ordered and replayed" {
 }
 
 test "the level and the stretches cover the supplier's wait" {
-  item = Item { ..tea(), lead_days: 1, order_days: Weekdays { weekdays: [:mon, :thu] } }
+  item = Item { ..tea, lead_days: 1, order_days: Weekdays { weekdays: [:mon, :thu] } }
   advice =
     advise(item, days_of([1, 2, 3, 0, 4, 2]), date_of(0), thursday) else panic("there are sales")
   expect advice.level == 15 and advice.stretches == Stretches { count: 2, outran: 0 }
 }
 
 test "an item that can't be ordered tonight is due on its supplier's next evening" {
-  item = Item { ..tea(), order_days: Weekdays { weekdays: [:wed, :sat] } }
+  item = Item { ..tea, order_days: Weekdays { weekdays: [:wed, :sat] } }
   expect advise(item, days_of([1, 2, 3]), date_of(0), thursday)?.order == :due(:sat, true, none)
 }
 
 test "a burst beyond the level shows up in the replay, if it's recent" {
   days = days_of(List.filled_by(200, index => if index is 20 | 190 { some(30) } else { some(0) }))
-  advice = advise(tea(), days, date_of(150), thursday) else panic("there are sales")
+  advice = advise(tea, days, date_of(150), thursday) else panic("there are sales")
   expect advice.replay.shortages == [Shortage { date: date_of(190), units: 30 - advice.level }]
 }
 
 test "a burst that emptied the shelf still counts as demand" {
   burst = Day { date: date_of(3), sold: 12, was_available: false }
   advice =
-    advise(tea(), days_of([0, 0, 0]) + [burst], date_of(0), thursday) else panic("there are sales")
+    advise(tea, days_of([0, 0, 0]) + [burst], date_of(0), thursday) else panic("there are sales")
   expect advice.daily.mean == 3.0 and advice.days_sold_out == 1 and advice.replay.sold == 12
 }
 
 // The 33 spare units last exactly 30 days, which leaves the stock at the level and not below it.
 test "an order isn't due a day early when the spare stock is a multiple of the average" {
   days = days_of(List.filled_by(60, index => if index < 6 { some(2) } else { some(1) }))
-  item = Item { ..tea(), on_hand: 35 }
+  item = Item { ..tea, on_hand: 38 }
   advice = advise(item, days, date_of(0), thursday) else panic("there are sales")
   expect advice.level == 7 and advice.order == :in_days(31)
 }
 
 test "an item that was never available gets no advice" {
-  expect advise(tea(), days_of([]), date_of(0), thursday) is none
-  expect advise(tea(), days_of([none, none]), date_of(0), thursday) is none
+  expect advise(tea, days_of([]), date_of(0), thursday) is none
+  expect advise(tea, days_of([none, none]), date_of(0), thursday) is none
 }
 
 test "days when the shelf was empty change no model, level or order, wherever they fall" (
@@ -108,7 +94,7 @@ test "asking for fewer shortages never lowers a level after one huge sale" (
   days = days_of(List.filled_by(120, at => if at == 50 { huge } else { DailyUnits(week[at % 7]) }))
   risks: List<Risk> = [99.9999, 95, 90, 50, 10, 5, 1, 0.0001]
   advised = risks.map(risk => {
-    item = Item { ..tea(), lead_days: lead_days % 30, risk }
+    item = Item { ..tea, lead_days: lead_days % 30, risk }
     advise(item, days, date_of(0), thursday)?.level else panic("there are sales")
   })
 
@@ -120,7 +106,7 @@ test "the replay is at least as short as the recorded sales alone would have bee
   sales: List<(u8, Bool)>,
   lead_days: u8,
 ) {
-  item = Item { ..tea(), lead_days: lead_days % 5, pack_size: 1, risk: 50 }
+  item = Item { ..tea, lead_days: lead_days % 5, pack_size: 1, risk: 50 }
   days = List.filled_by(sales.size + 1, index => {
     (sold, was_available) = sales.get(index) else (1, true)
     Day { date: date_of(index), sold, was_available }

@@ -1,7 +1,4 @@
-fn march(day: Int) -> Date { Date.of(2026, 3, day) else panic("it's a day in March") }
-
-fn open(day: Int, sold: DailyUnits) -> Day { Day { date: march(day), sold, was_available: true } }
-fn out(day: Int, sold: DailyUnits) -> Day { Day { date: march(day), sold, was_available: false } }
+import ./helpers { available, march, out }
 
 fn history_of(records: [Day]) -> History {
   var history = History.new()
@@ -10,84 +7,93 @@ fn history_of(records: [Day]) -> History {
 }
 
 test "records are put in order, and those outside the period are left out" {
-  history = history_of([open(4, 40), open(1, 10), out(3, 0), open(5, 50), open(2, 20)])
-  expect history.days(march(2), march(4), :refuse) == [open(2, 20), out(3, 0), open(4, 40)]
+  history =
+    history_of([available(4, 40), available(1, 10), out(3, 0), available(5, 50), available(2, 20)])
+  expect history.days(march(2), march(4), :refuse)
+    == [available(2, 20), out(3, 0), available(4, 40)]
 }
 
 test "a day can't be recorded twice" {
-  expect history_of([open(1, 5), out(1, 0)]) fails RepeatedDay { .. }
+  expect history_of([available(1, 5), out(1, 0)]) fails RepeatedDay { .. }
 }
 
 test "the days before an item's first record aren't gaps" {
-  expect history_of([open(9, 1)]).days(march(1), march(9), each(Gaps.all)) == [open(9, 1)]
+  expect history_of([available(9, 1)]).days(march(1), march(9), each(Gaps.all)) == [available(9, 1)]
   expect history_of([]).days(march(1), march(9), each(Gaps.all)).is_empty()
 }
 
 test "a gap is refused, at the start, in the middle or at the end" {
   missing = each(2, 3, 4)
-  history = history_of([1, 2, 3, 4].filter(day => day != missing).map(day => open(day, 1)))
+  history = history_of([1, 2, 3, 4].filter(day => day != missing).map(day => available(day, 1)))
   expect history.days(march(2), march(4), :refuse) fails MissingDay { date }
     and date == march(missing)
 }
 
 test "gaps can be days when the item was unavailable" {
-  expect history_of([open(1, 5), open(3, 6)]).days(march(1), march(4), :unavailable)
-    == [open(1, 5), out(2, 0), open(3, 6), out(4, 0)]
+  expect history_of([available(1, 5), available(3, 6)]).days(march(1), march(4), :unavailable)
+    == [available(1, 5), out(2, 0), available(3, 6), out(4, 0)]
 }
 
 test "gaps can be days with no sales, but not while the shelf is empty" {
-  history = history_of([open(1, 5), out(3, 2), open(6, 1)])
-  expect history.days(march(1), march(7), :zero)
-    == [open(1, 5), open(2, 0), out(3, 2), out(4, 0), out(5, 0), open(6, 1), open(7, 0)]
-  expect history.days(march(5), march(6), :zero) == [out(5, 0), open(6, 1)]
+  history = history_of([available(1, 5), out(3, 2), available(6, 1)])
+  expect history.days(march(1), march(7), :zero) == [
+    available(1, 5),
+    available(2, 0),
+    out(3, 2),
+    out(4, 0),
+    out(5, 0),
+    available(6, 1),
+    available(7, 0),
+  ]
+  expect history.days(march(5), march(6), :zero) == [out(5, 0), available(6, 1)]
 }
 
-// March 1 and 8 are Sundays.
+// March 8 is a Sunday.
 test "closed days with no record had no sales, whatever other gaps mean" {
-  history = history_of([open(7, 5), open(10, 6)])
+  history = history_of([available(7, 5), available(10, 6)])
   gaps = each(Gaps.all)
   expect history.days(march(1), march(10), gaps, [:sun, :mon])
-    == [open(7, 5), open(8, 0), open(9, 0), open(10, 6)]
-  expect history.days(march(9), march(9), gaps, [:sun, :mon]) == [open(9, 0)]
+    == [available(7, 5), available(8, 0), available(9, 0), available(10, 6)]
+  expect history.days(march(9), march(9), gaps, [:sun, :mon]) == [available(9, 0)]
 }
 
 test "a record on a closed day is kept" {
-  records = [each(open(7, 5), out(7, 0)), each(open(8, 9), open(8, 0), out(8, 2))]
+  records = [each(available(7, 5), out(7, 0)), each(available(8, 9), available(8, 0), out(8, 2))]
   expect history_of(records).days(march(7), march(8), each(Gaps.all), [:sun]) == records
 }
 
 test "an open day with no record is still a gap" {
-  history = history_of([open(7, 5)])
+  history = history_of([available(7, 5)])
   expect history.days(march(8), march(9), :refuse, [:sun]) fails MissingDay { date }
     and date == march(9)
-  expect history.days(march(8), march(9), :zero, [:sun]) == [open(8, 0), open(9, 0)]
-  expect history.days(march(8), march(9), :unavailable, [:sun]) == [open(8, 0), out(9, 0)]
+  expect history.days(march(8), march(9), :zero, [:sun]) == [available(8, 0), available(9, 0)]
+  expect history.days(march(8), march(9), :unavailable, [:sun]) == [available(8, 0), out(9, 0)]
 }
 
 test "an empty shelf stays empty while the shop is closed" {
-  history = history_of([out(7, 2), open(10, 6)])
+  history = history_of([out(7, 2), available(10, 6)])
   gaps = each(Gaps.all)
   expect history.days(march(7), march(10), gaps, [:sun, :mon])
-    == [out(7, 2), out(8, 0), out(9, 0), open(10, 6)]
+    == [out(7, 2), out(8, 0), out(9, 0), available(10, 6)]
   expect history.days(march(9), march(9), gaps, [:sun, :mon]) == [out(9, 0)]
 }
 
 test "a closed day is out after a gap that's taken as out, even one before the period" {
-  history = history_of([open(6, 5)])
+  history = history_of([available(6, 5)])
   expect history.days(march(7), march(8), :unavailable, [:sun]) == [out(7, 0), out(8, 0)]
   expect history.days(march(8), march(8), :unavailable, [:sun]) == [out(8, 0)]
-  expect history.days(march(8), march(8), each(:refuse, :zero), [:sun]) == [open(8, 0)]
+  expect history.days(march(8), march(8), each(:refuse, :zero), [:sun]) == [available(8, 0)]
 }
 
 test "one open day in the week is enough for a gap" {
-  history = history_of([open(1, 5)])
+  history = history_of([available(1, 5)])
   expect history.days(march(29), march(29), :unavailable, Weekday.all[1..]) == [out(29, 0)]
-  expect history.days(march(29), march(29), each(Gaps.all), Weekday.all) == [open(29, 0)]
+  expect history.days(march(29), march(29), each(Gaps.all), Weekday.all) == [available(29, 0)]
 }
 
 test "a day that ran out only counts if it beat the average available day" {
-  days = [open(1, 4), out(2, 0), open(3, 0), out(4, 2), out(5, 3)]
-  expect demand_days(days) == [open(1, 4), open(3, 0), out(5, 3)]
+  days = [available(1, 4), out(2, 0), available(3, 0), out(4, 2), out(5, 3)]
+  expect demand_days(days) == [available(1, 4), available(3, 0), out(5, 3)]
 }
 
 test "an item that always sold out is judged by what it did sell" {
@@ -95,23 +101,23 @@ test "an item that always sold out is judged by what it did sell" {
 }
 
 test "unavailable days never lower the average demand" (days: List<Day>) {
-  available = days.filter(day => day.was_available)
+  in_stock = days.filter(day => day.was_available)
   counted = demand_days(days)
-  expect units_sold(counted) * available.size >= units_sold(available) * counted.size
+  expect units_sold(counted) * in_stock.size >= units_sold(in_stock) * counted.size
 }
 
 test "at 0.4 a day, the days out in the replay are 1, 0, 1, 0, 0" {
-  earlier = [open(1, 1), out(2, 0), open(3, 1), open(4, 0), open(5, 0)]
-  recent = [out(6, 0), out(7, 0), open(8, 0), out(9, 0), out(10, 0), out(11, 0)]
+  earlier = [available(1, 1), out(2, 0), available(3, 1), available(4, 0), available(5, 0)]
+  recent = [out(6, 0), out(7, 0), available(8, 0), out(9, 0), out(10, 0), out(11, 0)]
   expect days_to_replay(earlier[..] + recent, march(6))
-    == [out(6, 1), out(7, 0), open(8, 0), out(9, 1), out(10, 0), out(11, 0)]
+    == [out(6, 1), out(7, 0), available(8, 0), out(9, 1), out(10, 0), out(11, 0)]
 }
 
 test "a sold-out day that counts is replayed as it was, and is part of the average" {
-  expect days_to_replay([open(1, 2), out(2, 10), out(3, 1)], march(1))
-    == [open(1, 2), out(2, 10), out(3, 6)]
+  expect days_to_replay([available(1, 2), out(2, 10), out(3, 1)], march(1))
+    == [available(1, 2), out(2, 10), out(3, 6)]
 }
 
 test "nothing is replayed if no recent day counts" {
-  expect days_to_replay([open(1, 2), out(2, 2), out(3, 0)], march(2)).is_empty()
+  expect days_to_replay([available(1, 2), out(2, 2), out(3, 0)], march(2)).is_empty()
 }

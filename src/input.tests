@@ -1,7 +1,7 @@
+import ./helpers { available, march, out, tea }
+
 const items_header = "item,lead_days,pack_size,risk_percent,on_hand,on_order\n"
 const sales_header = "item,date,sold,available\n"
-
-fn march(day: Int) -> Date { Date.of(2026, 3, day) else panic("it's a day in March") }
 
 fn items_problem(rows: Str) -> Text {
   _ = read_items(items_header + rows) catch e { return e.message }
@@ -48,7 +48,7 @@ table Unused | heading: Str {
 // Returns the headings and the row of a file for one item, with other columns among its own.
 fn tea_among(others: [(u8, Unused)]) -> List<List<Text>> {
   var headings: List<Text> = items_header.trim().split(',').map(heading => "{heading}")
-  var cells: List<Text> = ["tea", "3", "6", "5", "1", "2"]
+  var cells: List<Text> = ["tea", "4", "6", "5", "3", "2"]
   for (position, other) in others {
     at = Int(position) % (cells.size + 1)
     headings.insert(at, other.heading)
@@ -58,19 +58,15 @@ fn tea_among(others: [(u8, Unused)]) -> List<List<Text>> {
   [headings, cells]
 }
 
-fn tea() -> Item {
-  Item { name: "tea", lead_days: 3, pack_size: 6, risk: 5, on_hand: 1, on_order: 2 }
-}
-
 test "other columns change nothing, whatever their headings and places" (
   others: List<(u8, Unused)>,
 ) {
-  expect read_items(tea_among(others).map(row => row.join(",")).join("\n")) == [tea()]
+  expect read_items(tea_among(others).map(row => row.join(",")).join("\n")) == [tea]
 }
 
 test "a column that's used can't come twice, since either could be the right one" {
   heading = each("item", "ON_HAND", " on_order ", "risk_percent")
-  expect read_items("{heading},{items_header}7,tea,3,6,5,1,2") fails InvalidFile {
+  expect read_items("{heading},{items_header}7,tea,4,6,5,3,2") fails InvalidFile {
     message: "two columns have the same name, on line 1",
   }
 }
@@ -78,8 +74,8 @@ test "a column that's used can't come twice, since either could be the right one
 test "spaces around a cell are dropped, even if it's quoted" {
   heading = each("item", "\"item\" ")
   name = each(" \"Tea, green\"", "\"Tea, green\" ", "\t\" Tea, green \"\t")
-  expect read_items(items_header.replace("item", heading) + "{name}, 3, 6, \"5\", 1, 2")
-    == [Item { ..tea(), name: "Tea, green" }]
+  expect read_items(items_header.replace("item", heading) + "{name}, 4, 6, \"5\", 3, 2")
+    == [Item { ..tea, name: "Tea, green" }]
 
   sales = read_sales("date, {heading}, sold, available\n2026-03-01, {name}, 2, yes", march(1))
   expect sales.histories.keys() == ["Tea, green"]
@@ -112,11 +108,8 @@ test "sales are sorted into each item's history" {
   sales = read_sales(sales_header + rows, march(3))
   expect sales.last_date == march(3)
   expect sales.histories.keys() == ["tea", "jam"]
-  tea = sales.histories.get("tea") else panic("it's a key")
-  expect tea.days(march(1), march(2), :refuse) == [
-    Day { date: march(1), sold: 4, was_available: true },
-    Day { date: march(2), sold: 0, was_available: false },
-  ]
+  history = sales.histories.get("tea") else panic("it's a key")
+  expect history.days(march(1), march(2), :refuse) == [available(1, 4), out(2, 0)]
 }
 
 test "availability is never assumed" {
@@ -132,8 +125,8 @@ test "availability is never assumed" {
 fn meaning_of(cell: Str) -> Text {
   row = "tea,2026-03-01,0,\"{cell.replace("\"", "\"\"")}\""
   sales = read_sales(sales_header + row, march(1)) catch e { return e.message }
-  tea = sales.histories.get("tea") else panic("it has a row")
-  if tea.days(march(1), march(1), :refuse)[0].was_available { "available" } else { "out" }
+  history = sales.histories.get("tea") else panic("it has a row")
+  if history.days(march(1), march(1), :refuse)[0].was_available { "available" } else { "out" }
 }
 
 test "availability has several spellings, in either case" {
@@ -209,18 +202,18 @@ test "each supplier is listed once with a minimum in range, and there's at least
 }
 
 test "an item gets its own supplier's order days" {
-  expect supplied_items(" Supplier ,{items_header} Grocer ,tea,3,6,5,1,2")
-    == [Item { ..tea(), supplier: "Grocer", order_days: Weekdays { weekdays: [:tue, :fri] } }]
+  expect supplied_items(" Supplier ,{items_header} Grocer ,tea,4,6,5,3,2")
+    == [Item { ..tea, supplier: "Grocer", order_days: Weekdays { weekdays: [:tue, :fri] } }]
 }
 
 test "with suppliers, each item names one that's listed, spelled the same" {
   header = "supplier," + items_header
-  expect supplied_problem(header + "Dairy,tea,3,6,5,1,2\ndairy,jam,3,6,5,1,2")
+  expect supplied_problem(header + "Dairy,tea,4,6,5,3,2\ndairy,jam,3,6,5,1,2")
     == "supplier: dairy isn't in the suppliers file, on line 3"
-  expect supplied_problem(header + ",tea,3,6,5,1,2") == "supplier: can't be blank, on line 2"
-  expect supplied_problem(items_header + "tea,3,6,5,1,2")
+  expect supplied_problem(header + ",tea,4,6,5,3,2") == "supplier: can't be blank, on line 2"
+  expect supplied_problem(items_header + "tea,4,6,5,3,2")
     == "supplier: there's no column with this name, on line 2"
-  expect supplied_problem("SUPPLIER,{header}Dairy,Dairy,tea,3,6,5,1,2")
+  expect supplied_problem("SUPPLIER,{header}Dairy,Dairy,tea,4,6,5,3,2")
     == "two columns have the same name, on line 1"
 }
 
@@ -238,8 +231,8 @@ test "with suppliers, an item's other mistakes are refused as they are without" 
 
 test "with suppliers, only a column that's used is refused if it comes twice" {
   unused = each("note", "name", "risk", "order_days", "minimum_packs")
-  expect supplied_items("{unused},{unused},supplier,{items_header}7,7,Dairy,tea,3,6,5,1,2")
-    == supplied_items("supplier,{items_header}Dairy,tea,3,6,5,1,2")
-  expect supplied_problem("{each("ITEM", "On_Hand")},supplier,{items_header}7,Dairy,tea,3,6,5,1,2")
+  expect supplied_items("{unused},{unused},supplier,{items_header}7,7,Dairy,tea,4,6,5,3,2")
+    == supplied_items("supplier,{items_header}Dairy,tea,4,6,5,3,2")
+  expect supplied_problem("{each("ITEM", "On_Hand")},supplier,{items_header}7,Dairy,tea,4,6,5,3,2")
     == "two columns have the same name, on line 1"
 }

@@ -59,13 +59,13 @@ test "less risk or a slower delivery never lowers the level of a fitted model" (
   expect level >= reorder_level(daily, lead_days, 1, strict)
 }
 
-type Few = Int where 0 <= it <= 30
+type UpTo30 = Int where 0 <= it <= 30
 
 // The proofs suppose both of these of the real tails.
 test "a fitted model's chances repeat, and never rise with more stock" (
-  first_day: Few,
-  days: List<Few>,
-  lead_days: Few,
+  first_day: UpTo30,
+  days: List<UpTo30>,
+  lead_days: UpTo30,
   wait: Wait,
   risk: Risk,
 ) {

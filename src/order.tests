@@ -1,10 +1,10 @@
+import ./helpers { tea }
 import ./schedule { Weekdays }
 
 const five_a_day = Pace { units: 5, days: 1 }
 
-// It can be ordered on any evening.
 fn stocked(on_hand: Stock, on_order: Stock) -> Item {
-  Item { name: "tea", lead_days: 2, pack_size: 12, risk: 5, on_hand, on_order }
+  Item { ..tea, lead_days: 2, pack_size: 12, on_hand, on_order }
 }
 
 fn Item.on_mondays(self) -> Item { Item { ..self, order_days: Weekdays { weekdays: [:mon] } } }

@@ -1,10 +1,9 @@
 import ./advice { Advice }
-import ./demand { Demand }
+import ./helpers { no_replay, tea, tea_advice }
 import ./input { Item }
 import ./order { Order }
 import ./replay { Replay }
 import ./schedule { every_day }
-import ./stretches { Stretches }
 
 fn supplier(name: Name, minimum_packs: Int) -> Supplier {
   Supplier { name, order_days: every_day, minimum_packs }
@@ -13,19 +12,13 @@ fn supplier(name: Name, minimum_packs: Int) -> Supplier {
 // Its packs hold 6. With no order, it has no advice.
 fn entry(name: Name, supplier: Name, order: Order?, replayed: [Size] = []) -> Entry {
   Entry {
-    item: Item { name, lead_days: 2, pack_size: 6, risk: 5, on_hand: 0, on_order: 0, supplier },
+    item: Item { ..tea, name, supplier },
     days_unavailable: 0,
     days_presumed_out: 0,
     advice: order.map(known => Advice {
-      daily: Demand { model: :poisson, mean: 2.0, variance: 2.0 },
-      days_used: 28,
-      days_sold_out: 0,
-      days_averaged: 0,
-      model_level: 10,
-      level: 10,
+      ..tea_advice,
       order: known,
-      replay: Replay { sold: 0, shortages: [], orders: replayed },
-      stretches: Stretches { count: 0, outran: 0 },
+      replay: Replay { ..no_replay, orders: replayed },
     }),
   }
 }

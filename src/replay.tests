@@ -1,21 +1,8 @@
 import ./quantities { DailyUnits }
+import ./helpers { Few, ShortLead, date_of, days_of, no_replay }
 import ./schedule { Weekday, every_day }
 
-type Few = Int where 0 <= it <= 12
-type ShortWait = Int where 0 <= it <= 4
-
-// The first is a Sunday.
-fn date_of(index: Int) -> Date {
-  Date.of(2026, 3, 1)?.plus_days(index) else panic("it's soon after March 2026")
-}
-
-fn days_of(wanted: [Int]) -> List<Day> {
-  List.filled_by(wanted.size, index => Day {
-    date: date_of(index),
-    sold: DailyUnits(wanted[index]),
-    was_available: true,
-  })
-}
+type SmallPack = Int where 1 <= it <= 5
 
 test "a burst empties the shelf until the delivery comes" {
   expect replay(days_of([2, 9, 1, 3, 4]), 8, 2, 6, every_day) == Replay {
@@ -47,13 +34,11 @@ test "it orders only on order evenings, and a delivery may come on any day" {
     }
 }
 
-test "no days give an empty replay" {
-  expect replay([], 4, 3, 1, every_day) == Replay { sold: 0, shortages: [], orders: [] }
-}
+test "no days give an empty replay" { expect replay([], 4, 3, 1, every_day) == no_replay }
 
 test "a level that covers the busiest stretch until a delivery is never short" (
   wanted: List<Few>,
-  lead_days: ShortWait,
+  lead_days: ShortLead,
   pack_size: PackSize,
   drawn: Weekdays?,
 ) {
@@ -62,7 +47,7 @@ test "a level that covers the busiest stretch until a delivery is never short" (
     wanted.size,
     at => wanted[at..].first_items(lead_days + order_days.wait()).sum(units => Int(units)),
   )
-  days = days_of(wanted.map(units => Int(units)))
+  days = days_of(wanted.map(units => DailyUnits(units)))
   expect replay(days, stretches.max() else 0, lead_days, pack_size, order_days).shortages.is_empty()
 }
 
@@ -70,14 +55,13 @@ test "a level that covers the busiest stretch until a delivery is never short" (
 test "matches a plain model" (
   wanted: List<Few>,
   level: Few,
-  lead_days: ShortWait,
-  extra: ShortWait,
+  lead_days: ShortLead,
+  pack_size: SmallPack,
   drawn: Weekdays?,
 ) {
   order_days = drawn else every_day
-  pack_size = extra + 1
   var shelf: Int = level, due = List<Int>()
-  var expected = Replay { sold: 0, shortages: [], orders: [] }
+  var expected = no_replay
   for today, customers in wanted {
     shelf += due.count(day => day == today) * pack_size
     due.retain(day => day != today)
@@ -106,6 +90,11 @@ test "matches a plain model" (
     expected.orders.push(packs * pack_size)
   }
 
-  expect replay(days_of(wanted.map(units => Int(units))), level, lead_days, pack_size, order_days)
-    == expected
+  expect replay(
+    days_of(wanted.map(units => DailyUnits(units))),
+    level,
+    lead_days,
+    pack_size,
+    order_days,
+  ) == expected
 }

@@ -1,32 +1,12 @@
 import ./advice { Advice }
-import ./demand { Demand }
+import ./helpers { march, no_replay, tea, tea_advice }
 import ./input { Item }
 import ./order { Amount }
 import ./replay { Replay, Shortage }
 import ./stretches { Stretches }
 
-fn march(day: Int) -> Date { Date.of(2026, 3, day) else panic("it's a day in March") }
-
-fn item(name: Str) -> Item {
-  Item { name, lead_days: 2, pack_size: 6, risk: 5, on_hand: 3, on_order: 6 }
-}
-
-fn tea_advice() -> Advice {
-  Advice {
-    daily: Demand { model: :negative_binomial, mean: 2.5, variance: 9.0 },
-    days_used: 28,
-    days_sold_out: 0,
-    days_averaged: 0,
-    model_level: 17,
-    level: 17,
-    order: :now(2, 12),
-    replay: Replay { sold: 29, shortages: [], orders: [6, 0, 24] },
-    stretches: Stretches { count: 26, outran: 1 },
-  }
-}
-
 fn report_on(name: Str, advice: Advice?) -> Text {
-  entry = Entry { item: item(name), days_unavailable: 4, days_presumed_out: 0, advice }
+  entry = Entry { item: Item { ..tea, name }, days_unavailable: 4, days_presumed_out: 0, advice }
   report([entry], [], march(1), march(7))
 }
 
@@ -35,11 +15,11 @@ test "the report has the advice, the replay and each shortage" {
     Shortage { date: march(3), units: 4 },
     Shortage { date: march(5), units: 11 },
   ]
-  advice = Advice { ..tea_advice(), replay: Replay { ..tea_advice().replay, shortages } }
+  advice = Advice { ..tea_advice, replay: Replay { ..tea_advice.replay, shortages } }
   expect report_on("tea", advice) == """
     Advice from sales up to 2026-03-07
     Item  Model   Days used  Days out  Per day  Level  On hand  On order  Reorder
-    tea   bursty         28         4     2.50     17        3         6  now: buy 2 packs (12 units)
+    tea   bursty         28         4     2.50     17        3         2  now: buy 2 packs (12 units)
 
     Replay from 2026-03-01
     Item  Days  Orders  Sold  Days short  Units short
@@ -63,36 +43,35 @@ test "each kind of order is put in words" {
 }
 
 test "a replay without shortages says so" {
-  expect report_on("tea", tea_advice()).ends_with("\nThe replay found no shortages.\n")
+  expect report_on("tea", tea_advice).ends_with("\nThe replay found no shortages.\n")
 }
 
 test "an item with no advice is still listed, with a warning" {
   text = report_on("tea", none)
-  expect text.lines()[2].words().list().join(" ") == "tea - 0 4 - - 3 6 no advice"
+  expect text.lines()[2].words().list().join(" ") == "tea - 0 4 - - 3 2 no advice"
   expect text.ends_with("\nWarnings\ntea  no day shows its demand, so there's no advice\n")
 }
 
 test "a short history and an empty replay are pointed out" {
-  replay = Replay { sold: 0, shortages: [], orders: [] }
-  text = report_on("tea", Advice { ..tea_advice(), days_used: 27, replay })
+  text = report_on("tea", Advice { ..tea_advice, days_used: 27, replay: no_replay })
   expect text.contains("Units short\n\n")
   expect text.ends_with("tea  its level rests on only 27 days; no recent day could be replayed\n")
 }
 
 test "sales that were cut short are pointed out" {
-  expect report_on("tea", Advice { ..tea_advice(), days_sold_out: 2 })
+  expect report_on("tea", Advice { ..tea_advice, days_sold_out: 2 })
     .ends_with("tea  demand may be higher, as it sold out on 2 of the days used\n")
 }
 
 test "a level of zero is pointed out if the item does sell" {
-  expect report_on("tea", Advice { ..tea_advice(), model_level: 0, level: 0, order: :not_needed })
+  expect report_on("tea", Advice { ..tea_advice, model_level: 0, level: 0, order: :not_needed })
     .ends_with("tea  it sells, but so little that the accepted risk allows holding none\n")
 }
 
 test "the warnings of a misleading replay or level come last, in order" {
   stretches = Stretches { count: 30, outran: 4 }
-  advice = Advice { ..tea_advice(), days_sold_out: 1, days_averaged: 2, model_level: 9, stretches }
-  entry = Entry { item: item("tea"), days_unavailable: 4, days_presumed_out: 3, advice }
+  advice = Advice { ..tea_advice, days_sold_out: 1, days_averaged: 2, model_level: 9, stretches }
+  entry = Entry { item: tea, days_unavailable: 4, days_presumed_out: 3, advice }
   expect report([entry], [], march(1), march(7)).ends_with(
     "of the days used; the replay takes average sales for 2 days out; "
       + "taken as out on 3 days with no row, so add a yes row if it was back sooner; "
@@ -101,12 +80,12 @@ test "the warnings of a misleading replay or level come last, in order" {
 }
 
 test "an item that's due and may run out is warned of, after any other warning" {
-  expect not report_on("tea", Advice { ..tea_advice(), order: :due(:fri, false, none) })
+  expect not report_on("tea", Advice { ..tea_advice, order: :due(:fri, false, none) })
     .contains("Warn")
 
   stretches = Stretches { count: 30, outran: 4 }
   expect report_on("tea", Advice {
-    ..tea_advice(),
+    ..tea_advice,
     order: :due(:fri, true, none),
     model_level: 9,
     stretches,

@@ -1,36 +1,28 @@
-type Few = Int where 0 <= it <= 12
-type ShortWait = Int where 0 <= it <= 4
+import ./quantities { DailyUnits }
+import ./helpers { Few, ShortLead, days_of }
 
 // None stands for a day that doesn't count.
-fn counted_days(sales: [Few?]) -> List<Day> {
-  var days = List<Day>()
-  for at, units in sales {
-    date = time.Date.of(2026, 2, 27)?.plus_days(at) else panic("it's soon after February 2026")
-    if units is some(sold) { days.push(Day { date, sold, was_available: true }) }
-  }
-
-  days
+fn totals_of(sales: [DailyUnits?], lead_days: LeadDays, wait: Wait) -> List<Stock> {
+  totals(days_of(sales).filter(day => day.was_available), lead_days, wait)
 }
 
 test "stretches overlap, and one that sells just the level doesn't outrun it" {
-  expect tally(totals(counted_days([1, 4, 2, 3, 3]), 1, 1), 5) == Stretches { count: 4, outran: 2 }
+  expect tally(totals_of([1, 4, 2, 3, 3], 1, 1), 5) == Stretches { count: 4, outran: 2 }
 }
 
 test "a stretch is as long as the lead time and the wait" {
-  expect tally(totals(counted_days([1, 4, 2, 3, 3]), 1, 3), 10) == Stretches { count: 2, outran: 1 }
+  expect tally(totals_of([1, 4, 2, 3, 3], 1, 3), 10) == Stretches { count: 2, outran: 1 }
 }
 
 test "no stretch crosses a day that doesn't count" {
-  expect tally(totals(counted_days([1, 9, none, 9, 1, 1]), 1, 1), 10)
-    == Stretches { count: 3, outran: 0 }
+  expect tally(totals_of([1, 9, none, 9, 1, 1], 1, 1), 10) == Stretches { count: 3, outran: 0 }
 }
 
 test "a history shorter than a stretch has none" {
-  expect tally(totals(counted_days([9, 9]), each(2, 999), 1), 0)
-    == Stretches { count: 0, outran: 0 }
+  expect tally(totals_of([9, 9], each(2, 999), 1), 0) == Stretches { count: 0, outran: 0 }
 }
 
-test "matches a plain model" (sales: List<Few?>, lead_days: ShortWait, wait: Wait, level: Few) {
+test "matches a plain model" (sales: List<Few?>, lead_days: ShortLead, wait: Wait, level: Few) {
   var expected = Stretches { count: 0, outran: 0 }
   for at in 0..sales.size {
     stretch = sales[at..].first_items(lead_days + wait).filter_map(units => units)
@@ -39,7 +31,10 @@ test "matches a plain model" (sales: List<Few?>, lead_days: ShortWait, wait: Wai
     if stretch.sum(units => Int(units)) > level { expected.outran += 1 }
   }
 
-  expect tally(totals(counted_days(sales), lead_days, wait), level) == expected
+  expect tally(
+    totals_of(sales.map(sold => sold.map(units => DailyUnits(units))), lead_days, wait),
+    level,
+  ) == expected
 }
 
 test "raising a level takes at least 28 stretches" {
