@@ -46,14 +46,14 @@ pub fn advise(
   // An order is due just when the item's stock, with what's on its way, is below its level, and is
   // placed tonight just if its supplier takes orders then.
   claim if result is some(advice) {
-    (advice.order is :now(_, _) | :due(_, _, _)) == (stock < advice.level)
-      and (advice.order is :now(_, _)) == (stock < advice.level and item.order_days.has(weekday))
+    (advice.order is :now(_) | :due(_, _, _)) == (stock < advice.level)
+      and (advice.order is :now(_)) == (stock < advice.level and item.order_days.has(weekday))
   }
 
   // It's then the fewest whole packs that reach the level.
-  claim if result is some(advice) and advice.order is :now(packs, units) {
-    units == packs * item.pack_size
-      and advice.level <= stock + units < advice.level + item.pack_size
+  claim if result is some(advice) and advice.order is :now(amount) {
+    amount.units == amount.packs * item.pack_size
+      and advice.level <= stock + amount.units < advice.level + item.pack_size
   }
 
   // If it can't be placed tonight, it waits for the next order evening. It may run out just if the

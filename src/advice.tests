@@ -1,4 +1,4 @@
-import ./helpers { date_of, days_of, no_replay, tea }
+import ./helpers { amount, date_of, days_of, no_replay, tea }
 import ./quantities { DailyUnits, Risk }
 import ./replay { Shortage }
 import ./schedule { Weekdays }
@@ -18,7 +18,7 @@ test "an item is fitted, given a level, ordered and replayed" {
     days_averaged: 1,
     model_level: 15,
     level: 15,
-    order: :now(2, 12),
+    order: :now(amount(2, 12)),
     replay: Replay { sold: 7, shortages: [], orders: [6, 0, 6] },
     stretches: Stretches { count: 0, outran: 0 },
   }

@@ -4,6 +4,7 @@ import ./advice { Advice }
 import ./demand { Demand }
 import ./history { Day }
 import ./input { Item }
+import ./order { Amount }
 import ./quantities { DailyUnits }
 import ./replay { Replay }
 import ./stretches { Stretches }
@@ -41,6 +42,8 @@ pub fn days_of(sales: [DailyUnits?]) -> List<Day> {
 // It can be ordered on any evening. No two of its numbers are the same, so a mix-up shows.
 pub const tea = Item { name: "tea", lead_days: 4, pack_size: 6, risk: 5, on_hand: 3, on_order: 2 }
 
+pub fn amount(packs: Size, units: Size) -> Amount { Amount { packs, units } }
+
 pub const no_replay = Replay { sold: 0, shortages: [], orders: [] }
 
 // It comes with no warning.
@@ -51,7 +54,7 @@ pub const tea_advice = Advice {
   days_averaged: 0,
   model_level: 17,
   level: 17,
-  order: :now(2, 12),
+  order: :now(amount(2, 12)),
   replay: Replay { sold: 29, shortages: [], orders: [6, 0, 24] },
   stretches: Stretches { count: 26, outran: 1 },
 }

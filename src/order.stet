@@ -3,10 +3,11 @@ import ./input { Item }
 import ./quantities { PackSize, Stock }
 import ./schedule { Weekday }
 
+// So many whole packs, and the units that they hold.
 pub data Amount { packs: Size, units: Size }
 
 pub type Order =
-  | now(packs: Size, units: Size)
+  | now(Amount)
   // It's below the level, but can't be ordered tonight. The amount is known if the shop is closed
   // until then, so that nothing more will be sold.
   | due(evening: Weekday, may_run_out: Bool, amount: Amount?)
@@ -45,6 +46,11 @@ spec fn is_below_after(days: Int, stock: Int, level: Int, pace: Pace) -> Bool {
   stock * pace.days - days * pace.units < level * pace.days
 }
 
+spec fn is_amount_to_buy(amount: Amount, level: Stock, item: Item) -> Bool {
+  amount.units == amount.packs * item.pack_size
+    and amount.units == units_to_buy(level, item.on_hand, item.on_order, item.pack_size)
+}
+
 pub fn next_order(
   level: Stock,
   item: Item,
@@ -55,11 +61,8 @@ pub fn next_order(
   require level == 0 or pace.units > 0
 
   spec stock = item.on_hand + item.on_order
-  claim (result is :now(_, _)) == (stock < level and item.order_days.has(tonight))
-  claim if result is :now(packs, units) {
-    units == packs * item.pack_size
-      and units == units_to_buy(level, item.on_hand, item.on_order, item.pack_size)
-  }
+  claim (result is :now(_)) == (stock < level and item.order_days.has(tonight))
+  claim if result is :now(amount) { is_amount_to_buy(amount, level, item) }
 
   // On another evening it waits for the next order evening, and says if the stock won't last.
   claim (result is :due(_, _, _)) == (stock < level and not item.order_days.has(tonight))
@@ -70,10 +73,7 @@ pub fn next_order(
       and (amount is not none) == every ahead in 1..=days { closed.has(tonight.plus(ahead)) }
   }
 
-  claim if result is :due(_, _, some(amount)) {
-    amount.units == amount.packs * item.pack_size
-      and amount.units == units_to_buy(level, item.on_hand, item.on_order, item.pack_size)
-  }
+  claim if result is :due(_, _, some(amount)) { is_amount_to_buy(amount, level, item) }
 
   // A later order is on the first order evening when the stock is below the level, if there's one.
   claim (result is :not_needed) == (level == 0)
@@ -95,9 +95,9 @@ pub fn next_order(
   }
 
   units = units_to_buy(level, item.on_hand, item.on_order, item.pack_size)
-  packs = units / item.pack_size
+  amount = Amount { packs: units / item.pack_size, units }
   until_order = item.order_days.days_until_next(tonight)
-  if until_order == 0 { return :now(packs, units) }
+  if until_order == 0 { return :now(amount) }
 
   evening = tonight.plus(until_order)
   may_run_out =
@@ -106,5 +106,5 @@ pub fn next_order(
     if not closed.has(tonight.plus(ahead)) { return :due(evening, may_run_out, none) }
   }
 
-  :due(evening, may_run_out, Amount { packs, units })
+  :due(evening, may_run_out, amount)
 }

@@ -1,4 +1,4 @@
-import ./helpers { tea }
+import ./helpers { amount, tea }
 import ./schedule { Weekdays }
 
 const five_a_day = Pace { units: 5, days: 1 }
@@ -10,13 +10,13 @@ fn stocked(on_hand: Stock, on_order: Stock) -> Item {
 fn Item.on_mondays(self) -> Item { Item { ..self, order_days: Weekdays { weekdays: [:mon] } } }
 
 test "an order is rounded up to whole packs" {
-  expect next_order(50, stocked(13, 0), five_a_day, :thu) == :now(4, 48)
-  expect next_order(50, stocked(14, 0), five_a_day, :thu) == :now(3, 36)
-  expect next_order(50, stocked(49, 0), five_a_day, :thu) == :now(1, 12)
+  expect next_order(50, stocked(13, 0), five_a_day, :thu) == :now(amount(4, 48))
+  expect next_order(50, stocked(14, 0), five_a_day, :thu) == :now(amount(3, 36))
+  expect next_order(50, stocked(49, 0), five_a_day, :thu) == :now(amount(1, 12))
 }
 
 test "stock on its way counts as much as stock on the shelf" {
-  expect next_order(50, stocked(2, 36), five_a_day, :thu) == :now(1, 12)
+  expect next_order(50, stocked(2, 36), five_a_day, :thu) == :now(amount(1, 12))
   expect next_order(50, stocked(0, 60), five_a_day, :thu)
     == next_order(50, stocked(60, 0), five_a_day, :thu)
 }
@@ -44,15 +44,14 @@ test "the most stock with the slowest sales still has an answer" {
 
 test "an item below its level is only bought on an order evening" {
   item = stocked(49, 0).on_mondays()
-  expect next_order(50, item, five_a_day, :mon) == :now(1, 12)
+  expect next_order(50, item, five_a_day, :mon) == :now(amount(1, 12))
   expect next_order(50, item, five_a_day, each(:tue, :thu, :sun)) == :due(:mon, false, none)
 }
 
 test "an item that's due gets its amount if the shop is closed through that evening" {
   item = stocked(20, 10).on_mondays()
-  amount = Amount { packs: 2, units: 24 }
-  expect next_order(50, item, five_a_day, :sat, [:sun, :mon]) == :due(:mon, false, amount)
-  expect next_order(50, item, five_a_day, :tue, Weekday.all) == :due(:mon, true, amount)
+  expect next_order(50, item, five_a_day, :sat, [:sun, :mon]) == :due(:mon, false, amount(2, 24))
+  expect next_order(50, item, five_a_day, :tue, Weekday.all) == :due(:mon, true, amount(2, 24))
   expect next_order(50, item, five_a_day, :fri, [:sun, :mon]) == :due(:mon, false, none)
   expect next_order(50, item, five_a_day, :sat, [:sat, each(:sun, :mon)]) == :due(:mon, false, none)
 }

@@ -1,8 +1,9 @@
 // Gathers the items' orders by supplier. A minimum is only compared with them, and changes none.
 import ./advice { Entry }
 import ./input { Name, Supplier }
+import ./order { Amount }
 
-pub data Purchase { item: Name, packs: Size, units: Size }
+pub data Purchase { item: Name, amount: Amount }
 
 pub data Summary {
   supplier: Supplier,
@@ -10,7 +11,7 @@ pub data Summary {
   replay_orders: List<Size>,  // The packs in all, for each date when the replay ordered any.
 }
 
-pub fn Summary.packs_tonight(self) -> Size { @purchases.sum(purchase => purchase.packs) }
+pub fn Summary.packs_tonight(self) -> Size { @purchases.sum(purchase => purchase.amount.packs) }
 
 // Returns the packs that tonight's order lacks to reach the minimum, or zero if there's no order.
 pub fn Summary.under_by(self) -> Size {
@@ -43,8 +44,8 @@ pub fn summarize(suppliers: [Supplier], entries: [Entry]) -> List<Summary> {
 spec fn advised_purchases(entries: [Entry], supplier: Text) -> [Purchase] {
   last = entries.last() else return []
   earlier = advised_purchases(entries[..entries.size - 1], supplier)
-  if last.item.supplier == supplier and last.advice?.order is some(:now(packs, units)) {
-    earlier + [Purchase { item: last.item.name, packs, units }]
+  if last.item.supplier == supplier and last.advice?.order is some(:now(amount)) {
+    earlier + [Purchase { item: last.item.name, amount }]
   } else {
     earlier
   }
@@ -62,8 +63,8 @@ fn purchases_by_supplier(entries: [Entry]) -> Map<Text, List<Purchase>> {
     }
 
     supplier = entry.item.supplier else continue
-    if entry.advice?.order is some(:now(packs, units)) {
-      purchases.get_or_insert(supplier, []).push(Purchase { item: entry.item.name, packs, units })
+    if entry.advice?.order is some(:now(amount)) {
+      purchases.get_or_insert(supplier, []).push(Purchase { item: entry.item.name, amount })
     }
   }
 

@@ -1,5 +1,5 @@
 import ./advice { Advice }
-import ./helpers { no_replay, tea, tea_advice }
+import ./helpers { amount, no_replay, tea, tea_advice }
 import ./input { Item }
 import ./order { Order }
 import ./replay { Replay }
@@ -25,21 +25,27 @@ fn entry(name: Name, supplier: Name, order: Order?, replayed: [Size] = []) -> En
 
 test "each supplier gets its own items that are to be bought now, in order" {
   entries: List<Entry> = [
-    entry("tea", "Grocer", :now(2, 12)),
-    entry("milk", "Dairy", :now(1, 6)),
+    entry("tea", "Grocer", :now(amount(2, 12))),
+    entry("milk", "Dairy", :now(amount(1, 6))),
     entry("rice", "Grocer", each<Order?>(:due(:mon, true, none), :in_days(1), :not_needed, none)),
-    entry("jam", "Grocer", :now(3, 18)),
+    entry("jam", "Grocer", :now(amount(3, 18))),
   ]
   suppliers: List<Supplier> = [supplier("Dairy", 9), supplier("Cellar", 9), supplier("Grocer", 9)]
   expect summarize(suppliers, entries).map(summary => summary.purchases) == [
-    [Purchase { item: "milk", packs: 1, units: 6 }],
+    [Purchase { item: "milk", amount: amount(1, 6) }],
     [],
-    [Purchase { item: "tea", packs: 2, units: 12 }, Purchase { item: "jam", packs: 3, units: 18 }],
+    [
+      Purchase { item: "tea", amount: amount(2, 12) },
+      Purchase { item: "jam", amount: amount(3, 18) },
+    ],
   ]
 }
 
 test "tonight's order is under the minimum by what it lacks, unless there's no order" {
-  entries: List<Entry> = [entry("tea", "Grocer", :now(2, 12)), entry("jam", "Grocer", :now(3, 18))]
+  entries: List<Entry> = [
+    entry("tea", "Grocer", :now(amount(2, 12))),
+    entry("jam", "Grocer", :now(amount(3, 18))),
+  ]
   (minimum, lacking) = each((0, 0), (4, 0), (5, 0), (6, 1), (1_000_000, 999_995))
   summaries = summarize([supplier("Grocer", minimum), supplier("Cellar", minimum)], entries)
   expect summaries.map(summary => (summary.packs_tonight(), summary.under_by()))

@@ -2,7 +2,7 @@
 import time { Date }
 import unicode
 import ./advice { Entry }
-import ./order { Order }
+import ./order { Amount, Order }
 import ./purchasing { Summary }
 import ./schedule { Weekday, weekday_of }
 
@@ -55,23 +55,24 @@ fn advice_table(entries: [Entry]) -> Text {
 
 fn describe(order: Order) -> Text {
   match order {
-    :now(packs, units) => "now: {buy(packs, units)}"
-    :due(evening, _, some(amount)) => "due on {evening.title}: {buy(amount.packs, amount.units)}"
+    :now(amount) => "now: {buy(amount)}"
+    :due(evening, _, some(amount)) => "due on {evening.title}: {buy(amount)}"
     :due(evening, _, none) => "due on {evening.title}"
     :in_days(days) => "in about {days.with_noun("day", "days")}"
     :not_needed => "not needed"
   }
 }
 
-fn buy(packs: Size, units: Size) -> Text {
-  "buy {packs.with_noun("pack", "packs")} ({units.with_noun("unit", "units")})"
+fn buy(amount: Amount) -> Text {
+  "buy {amount.packs.with_noun("pack", "packs")} ({amount.units.with_noun("unit", "units")})"
 }
 
 fn orders_section(summaries: [Summary]) -> Text {
   var rows: List<List<Text>> = [["Supplier", "Item", "Packs", "Units"]]
   for summary in summaries {
     for purchase in summary.purchases {
-      rows.push([summary.supplier.name, purchase.item, "{purchase.packs}", "{purchase.units}"])
+      amount = purchase.amount
+      rows.push([summary.supplier.name, purchase.item, "{amount.packs}", "{amount.units}"])
     }
   }
 

@@ -1,7 +1,6 @@
 import ./advice { Advice }
-import ./helpers { march, no_replay, tea, tea_advice }
+import ./helpers { amount, march, no_replay, tea, tea_advice }
 import ./input { Item }
-import ./order { Amount }
 import ./replay { Replay, Shortage }
 import ./stretches { Stretches }
 
@@ -34,10 +33,9 @@ test "the report has the advice, the replay and each shortage" {
 }
 
 test "each kind of order is put in words" {
-  expect describe(:now(1, 1)) == "now: buy 1 pack (1 unit)"
+  expect describe(:now(amount(1, 1))) == "now: buy 1 pack (1 unit)"
   expect describe(:due(:mon, each(false, true), none)) == "due on Mon"
-  expect describe(:due(:sun, false, Amount { packs: 1, units: 1200 }))
-    == "due on Sun: buy 1 pack (1,200 units)"
+  expect describe(:due(:sun, false, amount(1, 1200))) == "due on Sun: buy 1 pack (1,200 units)"
   expect describe(:in_days(3)) == "in about 3 days"
   expect describe(:not_needed) == "not needed"
 }
