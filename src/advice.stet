@@ -9,7 +9,7 @@ import ./libm { Libm }
 import ./order { Order, Pace }
 import ./quantities { Risk, Stock }
 import ./replay { Replay }
-import ./schedule { Weekday, weekday_of }
+import ./schedule { Weekdays, weekday_of }
 import ./stretches { Stretches }
 
 pub data Advice {
@@ -38,7 +38,7 @@ pub fn advise(
   days: [Day],
   replay_from: Date,
   tonight: Date,
-  closed: [Weekday] = [],
+  closed: Weekdays,
 ) -> Advice? uses Libm {
   spec stock = item.on_hand + item.on_order
   spec weekday = weekday_of(tonight)

@@ -7,6 +7,7 @@ import ./input { Item }
 import ./order { Amount }
 import ./quantities { DailyUnits }
 import ./replay { Replay }
+import ./schedule { Weekday, Weekdays }
 import ./stretches { Stretches }
 
 // Drawn values are kept small, so that they often meet.
@@ -15,6 +16,8 @@ pub type ShortLead = Int where 0 <= it <= 4
 
 // March 1 and 8 are Sundays.
 pub fn march(day: Int) -> Date { Date.of(2026, 3, day) else panic("it's a day in March") }
+
+pub fn weekly(weekdays: [Weekday]) -> Weekdays { Weekdays { weekdays } }
 
 // These are the rows for a day in March, when the item was available or was out.
 pub fn available(day: Int, sold: DailyUnits) -> Day {

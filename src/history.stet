@@ -1,7 +1,7 @@
 // An item's sales, and which of its days say something about demand.
 import time { Date, epoch_day }
 import ./quantities { DailyUnits }
-import ./schedule { Weekday, weekday_of }
+import ./schedule { Weekdays, weekday_of }
 
 // `was_available` is false if the item couldn't be bought for any part of the day.
 pub data Day { date: Date, sold: DailyUnits, was_available: Bool }
@@ -51,7 +51,7 @@ spec fn History.is_latest_before(self, record: Day, date: Date) -> Bool {
 // Says whether a day is as it was recorded or, if it has no record, as the buyer said to take it.
 // It's only taken to be available if the record before it says so, and under `:unavailable`, only
 // if the shop has been closed ever since.
-spec fn History.accounts_for(self, day: Day, gaps: Gaps, closed: [Weekday]) -> Bool {
+spec fn History.accounts_for(self, day: Day, gaps: Gaps, closed: Weekdays) -> Bool {
   if @records.get(day.date) is some(record) { return day == record }
 
   (gaps is not :refuse or closed.has(weekday_of(day.date)))
@@ -63,26 +63,20 @@ spec fn History.accounts_for(self, day: Day, gaps: Gaps, closed: [Weekday]) -> B
     }
 }
 
-spec fn stays_closed(since: Date, through: Date, closed: [Weekday]) -> Bool {
+spec fn stays_closed(since: Date, through: Date, closed: Weekdays) -> Bool {
   every date: Date {
     if since < date <= through { closed.has(weekday_of(date)) }
   }
 }
 
-spec fn History.lacks_open_day(self, date: Date, closed: [Weekday]) -> Bool {
+spec fn History.lacks_open_day(self, date: Date, closed: Weekdays) -> Bool {
   @has_begun_by(date) and not @records.has(date) and not closed.has(weekday_of(date))
 }
 
 // Returns each day from `first` through `last`, in order, but none before the first record, when
 // the item may not have been stocked yet. A day with no record on a `closed` weekday had no sales,
 // and the item was available on it just if it was the day before.
-pub fn History.days(
-  self,
-  first: Date,
-  last: Date,
-  gaps: Gaps,
-  closed: [Weekday] = [],
-) -> List<Day> {
+pub fn History.days(self, first: Date, last: Date, gaps: Gaps, closed: Weekdays) -> List<Day> {
   claim if succeeds {
     every day in result { @accounts_for(day, gaps, closed) }
   }
@@ -168,7 +162,7 @@ pub fn History.days(
 }
 
 // Says whether the shop is closed on every day after `since`, up to and including `today`.
-fn is_closed_since(since: Date, today: Date, closed: [Weekday]) -> Bool {
+fn is_closed_since(since: Date, today: Date, closed: Weekdays) -> Bool {
   claim result == stays_closed(since, today, closed)
 
   // Any earlier weeks have the same weekdays as the last one.
@@ -221,7 +215,7 @@ pub fn demand_days(days: [Day]) -> List<Day> {
 
 // Says whether any of the days that count has a record, or was an open day. The others had no sales
 // only because the shop was closed, so by themselves they say nothing about demand.
-pub fn History.shows_demand(self, days: [Day], closed: [Weekday]) -> Bool {
+pub fn History.shows_demand(self, days: [Day], closed: Weekdays) -> Bool {
   demand_days(days).any(day => @has_record(day.date) or not closed.has(weekday_of(day.date)))
 }
 

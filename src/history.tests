@@ -1,4 +1,5 @@
-import ./helpers { available, march, out }
+import ./helpers { available, march, out, weekly }
+import ./schedule { Weekday, every_day, no_days }
 
 fn history_of(records: [Day]) -> History {
   var history = History.new()
@@ -9,7 +10,7 @@ fn history_of(records: [Day]) -> History {
 test "records are put in order, and those outside the period are left out" {
   history =
     history_of([available(4, 40), available(1, 10), out(3, 0), available(5, 50), available(2, 20)])
-  expect history.days(march(2), march(4), :refuse)
+  expect history.days(march(2), march(4), :refuse, no_days)
     == [available(2, 20), out(3, 0), available(4, 40)]
 }
 
@@ -18,25 +19,27 @@ test "a day can't be recorded twice" {
 }
 
 test "the days before an item's first record aren't gaps" {
-  expect history_of([available(9, 1)]).days(march(1), march(9), each(Gaps.all)) == [available(9, 1)]
-  expect history_of([]).days(march(1), march(9), each(Gaps.all)).is_empty()
+  expect history_of([available(9, 1)]).days(march(1), march(9), each(Gaps.all), no_days)
+    == [available(9, 1)]
+  expect history_of([]).days(march(1), march(9), each(Gaps.all), no_days).is_empty()
 }
 
 test "a gap is refused, at the start, in the middle or at the end" {
   missing = each(2, 3, 4)
   history = history_of([1, 2, 3, 4].filter(day => day != missing).map(day => available(day, 1)))
-  expect history.days(march(2), march(4), :refuse) fails MissingDay { date }
+  expect history.days(march(2), march(4), :refuse, no_days) fails MissingDay { date }
     and date == march(missing)
 }
 
 test "gaps can be days when the item was unavailable" {
-  expect history_of([available(1, 5), available(3, 6)]).days(march(1), march(4), :unavailable)
+  expect history_of([available(1, 5), available(3, 6)])
+      .days(march(1), march(4), :unavailable, no_days)
     == [available(1, 5), out(2, 0), available(3, 6), out(4, 0)]
 }
 
 test "gaps can be days with no sales, but not while the shelf is empty" {
   history = history_of([available(1, 5), out(3, 2), available(6, 1)])
-  expect history.days(march(1), march(7), :zero) == [
+  expect history.days(march(1), march(7), :zero, no_days) == [
     available(1, 5),
     available(2, 0),
     out(3, 2),
@@ -45,50 +48,52 @@ test "gaps can be days with no sales, but not while the shelf is empty" {
     available(6, 1),
     available(7, 0),
   ]
-  expect history.days(march(5), march(6), :zero) == [out(5, 0), available(6, 1)]
+  expect history.days(march(5), march(6), :zero, no_days) == [out(5, 0), available(6, 1)]
 }
 
 // March 8 is a Sunday.
 test "closed days with no record had no sales, whatever other gaps mean" {
   history = history_of([available(7, 5), available(10, 6)])
   gaps = each(Gaps.all)
-  expect history.days(march(1), march(10), gaps, [:sun, :mon])
+  expect history.days(march(1), march(10), gaps, weekly([:sun, :mon]))
     == [available(7, 5), available(8, 0), available(9, 0), available(10, 6)]
-  expect history.days(march(9), march(9), gaps, [:sun, :mon]) == [available(9, 0)]
+  expect history.days(march(9), march(9), gaps, weekly([:sun, :mon])) == [available(9, 0)]
 }
 
 test "a record on a closed day is kept" {
   records = [each(available(7, 5), out(7, 0)), each(available(8, 9), available(8, 0), out(8, 2))]
-  expect history_of(records).days(march(7), march(8), each(Gaps.all), [:sun]) == records
+  expect history_of(records).days(march(7), march(8), each(Gaps.all), weekly([:sun])) == records
 }
 
 test "an open day with no record is still a gap" {
   history = history_of([available(7, 5)])
-  expect history.days(march(8), march(9), :refuse, [:sun]) fails MissingDay { date }
+  expect history.days(march(8), march(9), :refuse, weekly([:sun])) fails MissingDay { date }
     and date == march(9)
-  expect history.days(march(8), march(9), :zero, [:sun]) == [available(8, 0), available(9, 0)]
-  expect history.days(march(8), march(9), :unavailable, [:sun]) == [available(8, 0), out(9, 0)]
+  expect history.days(march(8), march(9), :zero, weekly([:sun]))
+    == [available(8, 0), available(9, 0)]
+  expect history.days(march(8), march(9), :unavailable, weekly([:sun]))
+    == [available(8, 0), out(9, 0)]
 }
 
 test "an empty shelf stays empty while the shop is closed" {
   history = history_of([out(7, 2), available(10, 6)])
   gaps = each(Gaps.all)
-  expect history.days(march(7), march(10), gaps, [:sun, :mon])
+  expect history.days(march(7), march(10), gaps, weekly([:sun, :mon]))
     == [out(7, 2), out(8, 0), out(9, 0), available(10, 6)]
-  expect history.days(march(9), march(9), gaps, [:sun, :mon]) == [out(9, 0)]
+  expect history.days(march(9), march(9), gaps, weekly([:sun, :mon])) == [out(9, 0)]
 }
 
 test "a closed day is out after a gap that's taken as out, even one before the period" {
   history = history_of([available(6, 5)])
-  expect history.days(march(7), march(8), :unavailable, [:sun]) == [out(7, 0), out(8, 0)]
-  expect history.days(march(8), march(8), :unavailable, [:sun]) == [out(8, 0)]
-  expect history.days(march(8), march(8), each(:refuse, :zero), [:sun]) == [available(8, 0)]
+  expect history.days(march(7), march(8), :unavailable, weekly([:sun])) == [out(7, 0), out(8, 0)]
+  expect history.days(march(8), march(8), :unavailable, weekly([:sun])) == [out(8, 0)]
+  expect history.days(march(8), march(8), each(:refuse, :zero), weekly([:sun])) == [available(8, 0)]
 }
 
 test "one open day in the week is enough for a gap" {
   history = history_of([available(1, 5)])
-  expect history.days(march(29), march(29), :unavailable, Weekday.all[1..]) == [out(29, 0)]
-  expect history.days(march(29), march(29), each(Gaps.all), Weekday.all) == [available(29, 0)]
+  expect history.days(march(29), march(29), :unavailable, weekly(Weekday.all[1..])) == [out(29, 0)]
+  expect history.days(march(29), march(29), each(Gaps.all), every_day) == [available(29, 0)]
 }
 
 test "a day that ran out only counts if it beat the average available day" {

@@ -4,11 +4,11 @@ import format
 import time { Date }
 import ./history { Day, History }
 import ./quantities { DailyUnits, LeadDays, MinimumPacks, PackSize, Risk, Stock }
-import ./schedule { Weekdays, every_day }
+import ./schedule { OrderDays, every_day }
 
 pub type Name = Text where not it.is_empty(), "can't be blank"
 
-pub data Supplier { name: Name, order_days: Weekdays, minimum_packs: MinimumPacks }
+pub data Supplier { name: Name, order_days: OrderDays, minimum_packs: MinimumPacks }
 
 Supplier is csv.Csv { name as "supplier" }
 
@@ -21,7 +21,7 @@ pub data Item {
   on_hand: Stock,
   on_order: Stock,
   supplier: Name? = none,
-  order_days: Weekdays = every_day,
+  order_days: OrderDays = every_day,
 }
 
 Item is csv.Csv {

@@ -1,4 +1,5 @@
-import ./helpers { available, march, out, tea }
+import ./helpers { available, march, out, tea, weekly }
+import ./schedule { no_days }
 
 const items_header = "item,lead_days,pack_size,risk_percent,on_hand,on_order\n"
 const sales_header = "item,date,sold,available\n"
@@ -109,7 +110,7 @@ test "sales are sorted into each item's history" {
   expect sales.last_date == march(3)
   expect sales.histories.keys() == ["tea", "jam"]
   history = sales.histories.get("tea") else panic("it's a key")
-  expect history.days(march(1), march(2), :refuse) == [available(1, 4), out(2, 0)]
+  expect history.days(march(1), march(2), :refuse, no_days) == [available(1, 4), out(2, 0)]
 }
 
 test "availability is never assumed" {
@@ -126,7 +127,11 @@ fn meaning_of(cell: Str) -> Text {
   row = "tea,2026-03-01,0,\"{cell.replace("\"", "\"\"")}\""
   sales = read_sales(sales_header + row, march(1)) catch e { return e.message }
   history = sales.histories.get("tea") else panic("it has a row")
-  if history.days(march(1), march(1), :refuse)[0].was_available { "available" } else { "out" }
+  if history.days(march(1), march(1), :refuse, no_days)[0].was_available {
+    "available"
+  } else {
+    "out"
+  }
 }
 
 test "availability has several spellings, in either case" {
@@ -177,12 +182,8 @@ test "suppliers are read by the same rules as the other files, and keep their or
   text = "\u{feff}Minimum_Packs,note,note, Supplier ,order_days\r\n"
     + "1000000,a,b, \"Mill, The\" , sun  THU \r\n,,,,\r\n0,,,Dairy,Mon\r\n"
   expect read_suppliers(text).values() == [
-    Supplier {
-      name: "Mill, The",
-      order_days: Weekdays { weekdays: [:sun, :thu] },
-      minimum_packs: 1_000_000,
-    },
-    Supplier { name: "Dairy", order_days: Weekdays { weekdays: [:mon] }, minimum_packs: 0 },
+    Supplier { name: "Mill, The", order_days: weekly([:sun, :thu]), minimum_packs: 1_000_000 },
+    Supplier { name: "Dairy", order_days: weekly([:mon]), minimum_packs: 0 },
   ]
 }
 
@@ -203,7 +204,7 @@ test "each supplier is listed once with a minimum in range, and there's at least
 
 test "an item gets its own supplier's order days" {
   expect supplied_items(" Supplier ,{items_header} Grocer ,tea,4,6,5,3,2")
-    == [Item { ..tea, supplier: "Grocer", order_days: Weekdays { weekdays: [:tue, :fri] } }]
+    == [Item { ..tea, supplier: "Grocer", order_days: weekly([:tue, :fri]) }]
 }
 
 test "with suppliers, each item names one that's listed, spelled the same" {

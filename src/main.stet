@@ -12,7 +12,7 @@ import ./input { Item, Sales, Supplier }
 import ./purchasing
 import ./replay
 import ./report
-import ./schedule { Weekday, Weekdays, weekday_of }
+import ./schedule { Weekdays, no_days, weekday_of }
 
 // The rules are proved of `entry_for` and `advise`, so nothing may go round them.
 claim never uses advice.advise except [entry_for]
@@ -33,11 +33,11 @@ type Weeks = Int where 1 <= it <= 5200
 data Options {
   items: cli.File,
   sales: cli.File,
-  suppliers: cli.File?,       // a CSV file that says when each supplier takes orders
-  history_weeks: Weeks = 52,  // how many weeks of sales to learn from
-  replay_weeks: Weeks?,       // how many of those weeks to replay, by default 8 or all if fewer
-  closed: Weekdays?,          // the weekdays when the shop is closed
-  gaps: Gaps = :refuse,       // what an open day with no row in SALES means
+  suppliers: cli.File?,        // a CSV file that says when each supplier takes orders
+  history_weeks: Weeks = 52,   // how many weeks of sales to learn from
+  replay_weeks: Weeks?,        // how many of those weeks to replay, by default 8 or all if fewer
+  closed: Weekdays = no_days,  // the weekdays when the shop is closed
+  gaps: Gaps = :refuse,        // what an open day with no row in SALES means
 }
   where (replay_weeks else history_weeks) <= history_weeks,
     "--replay-weeks is more than --history-weeks"
@@ -55,14 +55,6 @@ fn Options.weeks_to_replay(self) -> Weeks {
   claim if @replay_weeks is some(asked) { result == asked }
 
   @replay_weeks else min(@history_weeks, 8)
-}
-
-fn Options.closed_days(self) -> [Weekday] {
-  claim every day: Weekday {
-    result.has(day) == (@closed is some(asked) and asked.has(day))
-  }
-
-  if @closed is some(asked) { asked.weekdays } else { [] }
 }
 
 // The ways that a run can fail. Each one holds the message for the user.
@@ -128,14 +120,14 @@ fn entry_for(item: Item, sales: Sales, options: Options) -> Entry {
       and first == weeks_back(sales.last_date, options.history_weeks)
       and last == sales.last_date
       and gaps == options.gaps
-      and closed == options.closed_days()
+      and closed == options.closed
   }
 
   // The advice is for that item and just those days, and is passed on unchanged.
   claim before advice.advise(advised, days, replay_from, tonight, closed) {
     advised == item
       and tonight == sales.last_date
-      and closed == options.closed_days()
+      and closed == options.closed
       and replay_from == weeks_back(sales.last_date, options.weeks_to_replay())
       and last History.days returned filled
       and days == filled
@@ -154,15 +146,14 @@ fn entry_for(item: Item, sales: Sales, options: Options) -> Entry {
   claim if succeeds and sales.histories.get(item.name) is some(own) {
     last History.days returned days
       and (result.advice is not none) == days_that_count(days).any(day => {
-        own.has_record(day.date) or not options.closed_days().has(weekday_of(day.date))
+        own.has_record(day.date) or not options.closed.has(weekday_of(day.date))
       })
   }
 
   history = sales.histories.get(item.name)
     else return Entry { item, days_unavailable: 0, days_presumed_out: 0, advice: none }
   first = weeks_back(sales.last_date, options.history_weeks)
-  closed = options.closed_days()
-  days = history.days(first, sales.last_date, options.gaps, closed) catch missing {
+  days = history.days(first, sales.last_date, options.gaps, options.closed) catch missing {
     fail Failure.invalid_input(
       "{options.sales.text()}: {item.name} has no row for {missing.date} "
         + "({weekday_of(missing.date).title}). Name closed weekdays with --closed, "
@@ -176,11 +167,11 @@ fn entry_for(item: Item, sales: Sales, options: Options) -> Entry {
     days_unavailable: days.count(day => not day.was_available),
     days_presumed_out: days.count(day => {
       not day.was_available
-        and (options.gaps is :zero or closed.has(weekday_of(day.date)))
+        and (options.gaps is :zero or options.closed.has(weekday_of(day.date)))
         and not history.has_record(day.date)
     }),
-    advice: if history.shows_demand(days, closed) {
-      advice.advise(item, days, replay_from, sales.last_date, closed)
+    advice: if history.shows_demand(days, options.closed) {
+      advice.advise(item, days, replay_from, sales.last_date, options.closed)
     } else {
       none
     },

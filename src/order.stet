@@ -1,7 +1,7 @@
 // Decides when to order an item, and how much.
 import ./input { Item }
 import ./quantities { PackSize, Stock }
-import ./schedule { Weekday }
+import ./schedule { Weekday, Weekdays }
 
 // So many whole packs, and the units that they hold.
 pub data Amount { packs: Size, units: Size }
@@ -56,7 +56,7 @@ pub fn next_order(
   item: Item,
   pace: Pace,
   tonight: Weekday,
-  closed: [Weekday] = [],
+  closed: Weekdays,
 ) -> Order {
   require level == 0 or pace.units > 0
 

@@ -3,7 +3,7 @@ import time { Date, epoch_day }
 import ./history { Day }
 import ./order
 import ./quantities { LeadDays, PackSize, Stock }
-import ./schedule { Weekdays, weekday_of }
+import ./schedule { OrderDays, weekday_of }
 
 pub data Shortage { date: Date, units: Size }
 
@@ -42,7 +42,7 @@ spec fn restores_level(
   level: Int,
   lead_days: Size,
   pack_size: Int,
-  order_days: Weekdays,
+  order_days: OrderDays,
 ) -> Bool {
   last = days.last() else return true
   earlier = days.size - 1
@@ -56,7 +56,7 @@ spec fn restores_level(
 }
 
 // The number of these days up to their last order evening, or zero if they have none.
-spec fn through_last_order(days: [Day], order_days: Weekdays) -> Int {
+spec fn through_last_order(days: [Day], order_days: OrderDays) -> Int {
   claim 0 <= result <= days.size
   claim result == 0 or order_days.has(weekday_of(days[result - 1].date))
   claim every at in result..days.size { not order_days.has(weekday_of(days[at].date)) }
@@ -71,7 +71,7 @@ spec fn is_consecutive(days: [Day]) -> Bool {
 }
 
 // Says whether the level covers every stretch from an order evening until the next one's delivery.
-spec fn covers_each_order(days: [Day], level: Int, lead_days: Size, order_days: Weekdays) -> Bool {
+spec fn covers_each_order(days: [Day], level: Int, lead_days: Size, order_days: OrderDays) -> Bool {
   every today in 0..days.size {
     since = through_last_order(days[..max(today - lead_days, 0)], order_days)
     days[since..today + 1].sum(day => Int(day.sold)) <= level
@@ -84,7 +84,7 @@ spec fn covers_each_stretch(days: [Day], level: Int, length: Size) -> Bool {
   }
 }
 
-proof fn last_order_is_within_the_wait(days: [Day], order_days: Weekdays) {
+proof fn last_order_is_within_the_wait(days: [Day], order_days: OrderDays) {
   require is_consecutive(days)
 
   claim days.size - through_last_order(days, order_days) < order_days.wait()
@@ -101,7 +101,7 @@ proof fn stretches_cover_orders(
   days: [Day],
   level: Int,
   lead_days: LeadDays,
-  order_days: Weekdays,
+  order_days: OrderDays,
 ) {
   require is_consecutive(days), covers_each_stretch(days, level, lead_days + order_days.wait())
 
@@ -123,7 +123,7 @@ pub fn replay(
   level: Stock,
   lead_days: LeadDays,
   pack_size: PackSize,
-  order_days: Weekdays,
+  order_days: OrderDays,
 ) -> Replay {
   // Each unit that was wanted is either sold or reported as short.
   claim result.sold + result.shortages.sum(shortage => shortage.units)

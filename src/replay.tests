@@ -1,5 +1,5 @@
 import ./quantities { DailyUnits }
-import ./helpers { Few, ShortLead, date_of, days_of, no_replay }
+import ./helpers { Few, ShortLead, date_of, days_of, no_replay, weekly }
 import ./schedule { Weekday, every_day }
 
 type SmallPack = Int where 1 <= it <= 5
@@ -22,16 +22,15 @@ test "stock on its way isn't ordered again" {
 }
 
 test "it orders only on order evenings, and a delivery may come on any day" {
-  expect replay(days_of([2, 2, 2, 2, 2, 2, 2, 2, 2]), 7, 2, 1, Weekdays { weekdays: [:mon, :fri] })
-    == Replay {
-      sold: 13,
-      shortages: [
-        Shortage { date: date_of(3), units: 1 },
-        Shortage { date: date_of(6), units: 2 },
-        Shortage { date: date_of(7), units: 2 },
-      ],
-      orders: [0, 4, 0, 0, 0, 7, 0, 0, 2],
-    }
+  expect replay(days_of([2, 2, 2, 2, 2, 2, 2, 2, 2]), 7, 2, 1, weekly([:mon, :fri])) == Replay {
+    sold: 13,
+    shortages: [
+      Shortage { date: date_of(3), units: 1 },
+      Shortage { date: date_of(6), units: 2 },
+      Shortage { date: date_of(7), units: 2 },
+    ],
+    orders: [0, 4, 0, 0, 0, 7, 0, 0, 2],
+  }
 }
 
 test "no days give an empty replay" { expect replay([], 4, 3, 1, every_day) == no_replay }
@@ -40,7 +39,7 @@ test "a level that covers the busiest stretch until a delivery is never short" (
   wanted: List<Few>,
   lead_days: ShortLead,
   pack_size: PackSize,
-  drawn: Weekdays?,
+  drawn: OrderDays?,
 ) {
   order_days = drawn else every_day
   stretches = List.filled_by(
@@ -57,7 +56,7 @@ test "matches a plain model" (
   level: Few,
   lead_days: ShortLead,
   pack_size: SmallPack,
-  drawn: Weekdays?,
+  drawn: OrderDays?,
 ) {
   order_days = drawn else every_day
   var shelf: Int = level, due = List<Int>()

@@ -27,7 +27,9 @@ pub fn Weekday.plus(self, days: Int) -> Weekday {
 // The days from one order evening to the next.
 pub type Wait = Int where 1 <= it <= 7
 
-pub data Weekdays { weekdays: List<Weekday> } where not weekdays.is_empty()
+// Some days of the week, such as those when the shop is closed.
+// There may be none, though that can't be written in a file or an option.
+pub data Weekdays { weekdays: List<Weekday> }
 
 Weekdays is Shown {
   fn text(self) -> Text { @weekdays.map(weekday => weekday.title).join(" ") }
@@ -49,12 +51,16 @@ pub Weekdays is FromText {
   }
 }
 
-pub const every_day = Weekdays { weekdays: [:mon, :tue, :wed, :thu, :fri, :sat, :sun] }
+pub const no_days = Weekdays { weekdays: [] }
+pub const every_day: OrderDays = Weekdays { weekdays: [:mon, :tue, :wed, :thu, :fri, :sat, :sun] }
 
-pub fn Weekdays.has(self, evening: Weekday) -> Bool { @weekdays.has(evening) }
+pub fn Weekdays.has(self, weekday: Weekday) -> Bool { @weekdays.has(weekday) }
+
+// The weekdays on whose evenings a supplier takes orders.
+pub type OrderDays = Weekdays where not it.weekdays.is_empty()
 
 // Returns the days to the first order evening on or after this one.
-pub fn Weekdays.days_until_next(self, evening: Weekday) -> Int {
+pub fn OrderDays.days_until_next(self, evening: Weekday) -> Int {
   claim 0 <= result < 7 and @has(evening.plus(result))
   claim every sooner in 0..result { not @has(evening.plus(sooner)) }
 
@@ -66,7 +72,7 @@ pub fn Weekdays.days_until_next(self, evening: Weekday) -> Int {
 }
 
 // Returns the days from tonight to the first order evening that's at least `earliest` days away.
-pub fn Weekdays.first_from(self, tonight: Weekday, earliest: Int) -> Int {
+pub fn OrderDays.first_from(self, tonight: Weekday, earliest: Int) -> Int {
   claim result >= earliest and @has(tonight.plus(result))
   claim every sooner in earliest..result { not @has(tonight.plus(sooner)) }
 
@@ -78,7 +84,7 @@ pub fn Weekdays.first_from(self, tonight: Weekday, earliest: Int) -> Int {
 }
 
 // Returns the most days from one order evening to the next.
-pub fn Weekdays.wait(self) -> Wait {
+pub fn OrderDays.wait(self) -> Wait {
   // Any that many evenings in a row have an order evening among them.
   claim every evening: Weekday { @days_until_next(evening) < result }
 
@@ -97,7 +103,7 @@ pub fn Weekdays.wait(self) -> Wait {
 
 // With all seven days, in any order, nothing waits for a later evening, and the level covers the
 // lead time and one day more.
-pub proof fn all_seven_days_delay_nothing(order_days: Weekdays, evening: Weekday) {
+pub proof fn all_seven_days_delay_nothing(order_days: OrderDays, evening: Weekday) {
   require every weekday: Weekday { order_days.has(weekday) }
 
   claim order_days.days_until_next(evening) == 0 and order_days.wait() == 1

@@ -1,3 +1,5 @@
+fn ordering_on(weekdays: [Weekday]) -> OrderDays { Weekdays { weekdays } }
+
 test "a date has its weekday, even at the ends of the calendar" {
   expect weekday_of(Date { year: 2026, month: 12, day: 31 }) == :thu
   expect weekday_of(Date { year: 2026, month: 12, day: 27 }) == :sun
@@ -11,14 +13,14 @@ test "counting days from a weekday agrees with the calendar" (date: Date, days: 
 }
 
 test "the next order evening may be this one, or in the next week" {
-  order_days = Weekdays { weekdays: [:thu, :mon] }
+  order_days = ordering_on([:thu, :mon])
   expect Weekday.all.map(evening => order_days.days_until_next(evening)) == [0, 2, 1, 0, 3, 2, 1]
 }
 
 test "the wait is the most days from one order evening to the next" {
-  expect Weekdays { weekdays: [each(Weekday.all)] }.wait() == 7
-  expect Weekdays { weekdays: [:mon, :thu] }.wait() == 4
-  expect Weekdays { weekdays: [:sun, :mon] }.wait() == 6
-  expect Weekdays { weekdays: [:fri, :mon, :wed] }.wait() == 3
+  expect ordering_on([each(Weekday.all)]).wait() == 7
+  expect ordering_on([:mon, :thu]).wait() == 4
+  expect ordering_on([:sun, :mon]).wait() == 6
+  expect ordering_on([:fri, :mon, :wed]).wait() == 3
   expect every_day.wait() == 1
 }

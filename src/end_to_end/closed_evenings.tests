@@ -1,6 +1,6 @@
 // Orders that fall due on an evening when the shop is closed.
 import server/scenarios { CommandResult }
-import ../schedule { Weekday, Weekdays }
+import ../schedule { OrderDays, Weekday, Weekdays }
 import ./shop { Shop, december, selling, success }
 
 test "an order that's due on a closed Sunday gets its amount on Saturday" with scenarios {
@@ -107,12 +107,13 @@ fn read_advice(outcome: CommandResult, tonight: Weekday) -> (Int, (Weekday, Int)
 // They also trade on the first day, since the shop may be closed on all seven.
 test "asking after each open day gives the amount for every order evening, and for no other" (
   closed: Weekdays,
-  order_days: Weekdays,
+  order_days: OrderDays,
   start: Weekday,
   first_stock: u8,
 ) with scenarios {
   closed_text = Weekdays { weekdays: Weekday.all.filter(day => closed.has(day)) }
   order_text = Weekdays { weekdays: Weekday.all.filter(day => order_days.has(day)) }
+  options = if closed.weekdays.is_empty() { "" } else { "--closed '{closed_text}'" }
   var days = selling([10], days: 7), stock = Int(first_stock), level = 0
   var told: (Weekday, Int)? = none
   for later in 0..8 {
@@ -129,7 +130,7 @@ test "asking after each open day gives the amount for every order evening, and f
         tonight: december(14 + Int(start) + later),  // The 14th is a Monday.
       }
 
-      (level, told) = read_advice(shop.run("--closed '{closed_text}'"), tonight)
+      (level, told) = read_advice(shop.run(options), tonight)
     }
 
     if order_days.has(tonight) {
