@@ -1,14 +1,16 @@
 // Puts the parts together, to advise on one item.
 import time { Date }
+import ./counting { days_that_count }
 import ./demand { Demand }
 import ./fit
-import ./history { Day, days_that_count }
+import ./history { Day }
 import ./input { Item }
 import ./level as levels { PerMillion }
 import ./libm { Libm }
 import ./order { Order, Pace }
 import ./quantities { Risk, Stock }
 import ./replay { Replay }
+import ./replay_days
 import ./schedule { Weekdays, weekday_of }
 import ./stretches { Stretches }
 
@@ -118,7 +120,7 @@ pub fn advise(
   // If a recent day counts, the replay skips no date, and takes no day for less than it sold.
   claim before replay.replay(replayed, _, _, _, _) {
     if days_that_count(days).any(day => day.date >= replay_from) {
-      history.leaves_nothing_out(replayed, days.filter(day => day.date >= replay_from), days)
+      replay_days.leaves_nothing_out(replayed, days.filter(day => day.date >= replay_from), days)
     } else {
       replayed.is_empty()
     }
@@ -128,7 +130,7 @@ pub fn advise(
   claim before replay.replay(replayed, _, _, _, _) {
     recorded = days.filter(day => day.date >= replay_from)
     every end in 0..=replayed.size {
-      history.averages_days_out(replayed[..end], recorded[..end], days)
+      replay_days.averages_days_out(replayed[..end], recorded[..end], days)
     }
   }
 
@@ -157,14 +159,14 @@ pub fn advise(
     stretches.is_just_enough(advice.level, advice.model_level, past_sales(item, days), item.risk)
   }
 
-  counted = history.demand_days(days)
+  counted = counting.demand_days(days)
   daily = try fit.best_model(counted.map(day => day.sold))
   wait = item.order_days.wait()
   model_level = levels.reorder_level(daily, item.lead_days, wait, item.risk)
   stretch_sales = stretches.totals(counted, item.lead_days, wait)
   level = stretches.raise(model_level, stretch_sales, item.risk)
-  pace = Pace { units: history.units_sold(counted), days: counted.size }
-  recent = history.days_to_replay(days, replay_from)
+  pace = Pace { units: counting.units_sold(counted), days: counted.size }
+  recent = replay_days.days_to_replay(days, replay_from)
   Advice {
     daily,
     days_used: counted.size,

@@ -1,5 +1,6 @@
-// An item's sales, and which of its days say something about demand.
+// An item's rows in the sales file, and what's filled in for the days that have none.
 import time { Date, epoch_day }
+import ./counting { demand_days }
 import ./quantities { DailyUnits }
 import ./schedule { Weekdays, weekday_of }
 
@@ -180,136 +181,8 @@ fn is_closed_since(since: Date, today: Date, closed: Weekdays) -> Bool {
   true
 }
 
-// The days that count as demand, each as often as it was given and in the same order: those that
-// were available, and those that sold something and more than the available days' exact average.
-pub spec fn days_that_count(days: [Day]) -> [Day] { days.filter(day => counts_among(day, days)) }
-
-spec fn counts_among(day: Day, days: [Day]) -> Bool {
-  day.was_available or beats_average(day, days.filter(other => other.was_available))
-}
-
-spec fn beats_average(day: Day, others: [Day]) -> Bool {
-  if others.is_empty() { return day.sold > 0 }
-  day.sold * others.size > others.sum(other => Int(other.sold))
-}
-
-// Returns the days whose sales count as demand.
-//
-// When an item runs out during a day, its sales are less than what was wanted. A low figure then
-// says nothing, but a high one is a burst that emptied the shelf, and leaving it out would hide the
-// very days that cause shortages. So such a day counts if it beat the average available day.
-pub fn demand_days(days: [Day]) -> List<Day> {
-  claim result == days_that_count(days)
-
-  // A day when the item was unavailable never counts as zero demand.
-  claim every day in result { days.has(day) and (day.was_available or day.sold > 0) }
-
-  // Every day when it was available counts, even if nothing was sold.
-  claim every day in days {
-    if day.was_available { result.has(day) }
-  }
-
-  usual = usual_sales(days)
-  days.filter(day => day.counts(usual))
-}
-
 // Says whether any of the days that count has a record, or was an open day. The others had no sales
 // only because the shop was closed, so by themselves they say nothing about demand.
 pub fn History.shows_demand(self, days: [Day], closed: Weekdays) -> Bool {
   demand_days(days).any(day => @has_record(day.date) or not closed.has(weekday_of(day.date)))
 }
-
-// Returns the average sales of the available days, rounded down.
-fn usual_sales(days: [Day]) -> Size {
-  claim every day in days { day.counts(result) == counts_among(day, days) }
-
-  // The other days that count sold more, so they can only raise the average.
-  claim result * days_that_count(days).size <= days_that_count(days).sum(day => Int(day.sold))
-
-  available = days.filter(day => day.was_available)
-  average = if available.is_empty() { 0 } else { units_sold(available) / available.size }
-  prove every day in days { (day.sold > average) == beats_average(day, available) }
-  proof bursts_add_to_the_excess(days, average)
-  prove days.filter(day => day.counts(average)) == days_that_count(days)
-  average
-}
-
-spec fn excess(days: [Day], usual: Int) -> Int {
-  days.sum(day => Int(day.sold)) - usual * days.size
-}
-
-proof fn bursts_add_to_the_excess(days: [Day], usual: Size) {
-  claim excess(days.filter(day => day.counts(usual)), usual)
-    >= excess(days.filter(day => day.was_available), usual)
-
-  if not days.is_empty() { bursts_add_to_the_excess(days[..days.size - 1], usual) }
-}
-
-fn Day.counts(self, usual: Size) -> Bool { @was_available or @sold > usual }
-
-// Says whether the recorded days are replayed in step: each on its date and at no less than it
-// sold, and just as it was if it counts.
-pub spec fn leaves_nothing_out(replayed: [Day], recorded: [Day], days: [Day]) -> Bool {
-  replayed.size == recorded.size and every at in 0..recorded.size {
-    replayed[at].date == recorded[at].date
-      and replayed[at].sold >= recorded[at].sold
-      and if counts_among(recorded[at], days) { replayed[at] == recorded[at] }
-  }
-}
-
-// Says whether the days that don't count add up to their number times the exact average of the days
-// that do, rounded up.
-pub spec fn averages_days_out(replayed: [Day], recorded: [Day], days: [Day]) -> Bool {
-  days_out = recorded.count(day => not counts_among(day, days))
-  replayed.sum(day => Int(day.sold))
-    == real_sales(recorded, days) + average_demand(days_out, days_that_count(days))
-}
-
-spec fn real_sales(recorded: [Day], days: [Day]) -> Int {
-  recorded.sum(day => if counts_among(day, days) { Int(day.sold) } else { 0 })
-}
-
-spec fn average_demand(day_count: Int, counted: [Day]) -> Int {
-  if counted.is_empty() { return 0 }
-  (day_count * counted.sum(day => Int(day.sold))).ceil_div(counted.size)
-}
-
-// Returns each day from `first` on, with the demand to replay on it, or no days if none of them
-// counts. A day that doesn't count gets average demand, in whole units. It's the running total
-// that's rounded up, so these days never fall behind the average, nor get a unit ahead of it.
-pub fn days_to_replay(days: [Day], first: Date) -> List<Day> {
-  spec recorded = days.filter(day => day.date >= first)
-  claim result.is_empty() == not days_that_count(days).any(day => day.date >= first)
-  claim result.is_empty() or leaves_nothing_out(result, recorded, days)
-  claim result.is_empty()
-    or every end in 0..=result.size { averages_days_out(result[..end], recorded[..end], days) }
-
-  counted = demand_days(days)
-  if not counted.any(day => day.date >= first) { return [] }
-
-  usual = usual_sales(days)
-  units = units_sold(counted)
-  var replayed = List<Day>(), days_out = 0, given = 0
-  recent = days.filter(day => day.date >= first)
-  for at, day in recent {
-    invariant days_out == recent[..at].count(done => not counts_among(done, days))
-    invariant given == (days_out * units).ceil_div(counted.size)
-    invariant leaves_nothing_out(replayed, recent[..at], days)
-    invariant replayed.sum(done => Int(done.sold)) == real_sales(recent[..at], days) + given
-    invariant every end in 0..=at { averages_days_out(replayed[..end], recent[..end], days) }
-
-    if day.counts(usual) {
-      replayed.push(day)
-    } else {
-      days_out += 1
-      due = (days_out * units).ceil_div(counted.size)
-      prove due - given >= usual  // So the day gets no less than it sold.
-      replayed.push(Day { ..day, sold: due - given })
-      given = due
-    }
-  }
-
-  replayed
-}
-
-pub fn units_sold(days: [Day]) -> Size { days.sum(day => Int(day.sold)) }

@@ -95,34 +95,3 @@ test "one open day in the week is enough for a gap" {
   expect history.days(march(29), march(29), :unavailable, weekly(Weekday.all[1..])) == [out(29, 0)]
   expect history.days(march(29), march(29), each(Gaps.all), every_day) == [available(29, 0)]
 }
-
-test "a day that ran out only counts if it beat the average available day" {
-  days = [available(1, 4), out(2, 0), available(3, 0), out(4, 2), out(5, 3)]
-  expect demand_days(days) == [available(1, 4), available(3, 0), out(5, 3)]
-}
-
-test "an item that always sold out is judged by what it did sell" {
-  expect demand_days([out(1, 6), out(2, 0), out(3, 1)]) == [out(1, 6), out(3, 1)]
-}
-
-test "unavailable days never lower the average demand" (days: List<Day>) {
-  in_stock = days.filter(day => day.was_available)
-  counted = demand_days(days)
-  expect units_sold(counted) * in_stock.size >= units_sold(in_stock) * counted.size
-}
-
-test "at 0.4 a day, the days out in the replay are 1, 0, 1, 0, 0" {
-  earlier = [available(1, 1), out(2, 0), available(3, 1), available(4, 0), available(5, 0)]
-  recent = [out(6, 0), out(7, 0), available(8, 0), out(9, 0), out(10, 0), out(11, 0)]
-  expect days_to_replay(earlier[..] + recent, march(6))
-    == [out(6, 1), out(7, 0), available(8, 0), out(9, 1), out(10, 0), out(11, 0)]
-}
-
-test "a sold-out day that counts is replayed as it was, and is part of the average" {
-  expect days_to_replay([available(1, 2), out(2, 10), out(3, 1)], march(1))
-    == [available(1, 2), out(2, 10), out(3, 6)]
-}
-
-test "nothing is replayed if no recent day counts" {
-  expect days_to_replay([available(1, 2), out(2, 2), out(3, 0)], march(2)).is_empty()
-}

@@ -6,8 +6,9 @@ import io
 import system
 import time { Date, epoch_day }
 import ./advice { Entry }
+import ./counting { days_that_count }
 import ./fit
-import ./history { Gaps, History, days_that_count }
+import ./history { Gaps, History }
 import ./input { Item, Sales, Supplier }
 import ./purchasing
 import ./replay
