@@ -44,7 +44,7 @@ test "a burst beyond the level shows up in the replay, if it's recent" {
 }
 
 test "a burst that emptied the shelf still counts as demand" {
-  burst = Day { date: date_of(3), sold: 12, was_available: false }
+  burst = Day { date: date_of(3), sold: 12, was_available: false, source: :row }
   advice = advise(tea, days_of([0, 0, 0]) + [burst], date_of(0), thursday, no_days)
     else panic("there are sales")
   expect advice.daily.mean == 3.0 and advice.days_sold_out == 1 and advice.replay.sold == 12
@@ -111,7 +111,7 @@ test "the replay is at least as short as the recorded sales alone would have bee
   item = Item { ..tea, lead_days: lead_days % 5, pack_size: 1, risk: 50 }
   days = List.filled_by(sales.size + 1, index => {
     (sold, was_available) = sales.get(index) else (1, true)
-    Day { date: date_of(index), sold, was_available }
+    Day { date: date_of(index), sold, was_available, source: :row }
   })
 
   advice = advise(item, days, date_of(0), thursday, no_days) else panic("the last day counts")

@@ -21,7 +21,7 @@ pub fn weekly(weekdays: [Weekday]) -> Weekdays { Weekdays { weekdays } }
 
 // These are the rows for a day in March, when the item was available or was out.
 pub fn available(day: Int, sold: DailyUnits) -> Day {
-  Day { date: march(day), sold, was_available: true }
+  Day { date: march(day), sold, was_available: true, source: :row }
 }
 
 pub fn out(day: Int, sold: DailyUnits) -> Day {
@@ -39,6 +39,7 @@ pub fn days_of(sales: [DailyUnits?]) -> List<Day> {
     date: date_of(index),
     sold: sales[index] else 0,
     was_available: sales[index] is not none,
+    source: :row,
   })
 }
 

@@ -5,7 +5,24 @@ import ./quantities { DailyUnits }
 import ./schedule { Weekdays, weekday_of }
 
 // `was_available` is false if the item couldn't be bought for any part of the day.
-pub data Day { date: Date, sold: DailyUnits, was_available: Bool }
+pub data Day { date: Date, sold: DailyUnits, was_available: Bool, source: Source }
+
+// Where a day's figures come from. All but the first are days with no row, which were filled in.
+pub type Source =
+  | row
+  | closed           // The shop is closed on that weekday.
+  | zero_gap         // It was open, and the buyer said `--gaps zero`.
+  | unavailable_gap  // It was open, and the buyer said `--gaps unavailable`.
+
+// Says whether the item is only taken to be out because it was out before, so that it may really
+// have been back.
+pub fn Day.is_presumed_out(self) -> Bool {
+  match @source {
+    :closed | :zero_gap => not @was_available
+    // Here nothing is presumed, since the buyer said so themselves, in a row or with the option.
+    :row | :unavailable_gap => false
+  }
+}
 
 // What to make of a day that has no record, though the shop was open.
 pub type Gaps = refuse | zero | unavailable
@@ -14,11 +31,13 @@ pub data RepeatedDay { date: Date }
 pub data MissingDay { date: Date }
 
 pub type History { records: Map<Date, Day> = Map() }
-  claim every date, record in @records { record.date == date }
+  claim every date, record in @records { record.date == date and record.source is :row }
 
 pub fn History.new() -> History { History {} }
 
 pub fn History.add(edit self, day: Day) {
+  require day.source is :row
+
   // A day is recorded once, and no record is ever changed.
   claim fails == (old @records).has(day.date)
   claim if succeeds { @records.get(day.date) == day } else { identical(self, old self) }
@@ -57,6 +76,9 @@ spec fn History.accounts_for(self, day: Day, gaps: Gaps, closed: Weekdays) -> Bo
 
   (gaps is not :refuse or closed.has(weekday_of(day.date)))
     and day.sold == 0
+    and (day.source is :closed) == closed.has(weekday_of(day.date))
+    and (day.source is :closed
+      or day.source == if gaps is :zero { :zero_gap } else { :unavailable_gap })
     and any _, previous in @records {
       is_taken_as_out = gaps is :unavailable and not stays_closed(previous.date, day.date, closed)
       @is_latest_before(previous, day.date)
@@ -148,14 +170,17 @@ pub fn History.days(self, first: Date, last: Date, gaps: Gaps, closed: Weekdays)
       latest = record
       days.push(record)
     } else if latest is some(previous) {
-      was_available = match gaps {
-        :refuse if not closed.has(weekday_of(date)) => fail MissingDay { date }
-        // An empty shelf stays empty until a record says otherwise.
-        :refuse | :zero => previous.was_available
-        :unavailable => previous.was_available and is_closed_since(previous.date, date, closed)
+      source: Source = match gaps {
+        _ if closed.has(weekday_of(date)) => :closed
+        :refuse => fail MissingDay { date }
+        :zero => :zero_gap
+        :unavailable => :unavailable_gap
       }
 
-      days.push(Day { date, sold: 0, was_available })
+      // An empty shelf stays empty until a record says otherwise.
+      was_available = previous.was_available
+        and (gaps is not :unavailable or is_closed_since(previous.date, date, closed))
+      days.push(Day { date, sold: 0, was_available, source })
     }
   }
 

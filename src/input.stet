@@ -90,7 +90,7 @@ pub fn read_sales(text: Str, latest_allowed: Date) -> Sales {
     if row.date > latest_allowed { fail invalid_line(line, "{row.date} is in the future") }
     if row.date >= (latest else row.date) { latest = row.date }
 
-    day = Day { date: row.date, sold: row.sold, was_available: row.available }
+    day = Day { date: row.date, sold: row.sold, was_available: row.available, source: :row }
     histories.get_or_insert_by(row.item, () => History.new()).add(day) catch _ {
       fail invalid_line(line, "{row.item} already has a row for {row.date}")
     }

@@ -166,11 +166,7 @@ fn entry_for(item: Item, sales: Sales, options: Options) -> Entry {
   Entry {
     item,
     days_unavailable: days.count(day => not day.was_available),
-    days_presumed_out: days.count(day => {
-      not day.was_available
-        and (options.gaps is :zero or options.closed.has(weekday_of(day.date)))
-        and not history.has_record(day.date)
-    }),
+    days_presumed_out: days.count(day => day.is_presumed_out()),
     advice: if history.shows_demand(days, options.closed) {
       advice.advise(item, days, replay_from, sales.last_date, options.closed)
     } else {
