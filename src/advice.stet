@@ -34,7 +34,8 @@ pub data Entry {
 }
 
 // Returns none if no day says anything about demand. A level of zero would then be a guess, and
-// would keep a new or long-unavailable item off the shelf for good.
+// would keep a new or long-unavailable item off the shelf for good. A closed day with no row says
+// nothing by itself, since it had no sales only because the shop was closed.
 pub fn advise(
   item: Item,
   days: [Day],
@@ -95,8 +96,8 @@ pub fn advise(
       }
   }
 
-  // There's advice just when a day counts.
-  claim (result is none) == days_that_count(days).is_empty()
+  // There's advice just when a day counts, other than a closed day with no row.
+  claim (result is not none) == days_that_count(days).any(day => day.source is not :closed)
 
   // The model is fitted to the sales of just those days, once each.
   claim before fit.best_model(sales) { sales == days_that_count(days).map(day => day.sold) }
@@ -140,7 +141,7 @@ pub fn advise(
       and is_total_of(asked, daily, item.lead_days + item.order_days.wait())
   }
 
-  claim fit.best_model.calls.size == 1
+  claim fit.best_model.calls.size == if result is none { 0 } else { 1 }
 
   // It meets the item's own risk, and one unit less wouldn't.
   claim every chances: List<PerMillion> {
@@ -160,7 +161,9 @@ pub fn advise(
   }
 
   counted = counting.demand_days(days)
-  daily = try fit.best_model(counted.map(day => day.sold))
+  if counted.all(day => day.source is :closed) { return none }
+
+  daily = fit.best_model(counted.map(day => day.sold)) else panic("a day counts")
   wait = item.order_days.wait()
   model_level = levels.reorder_level(daily, item.lead_days, wait, item.risk)
   stretch_sales = stretches.totals(counted, item.lead_days, wait)

@@ -1,4 +1,4 @@
-import ./helpers { amount, date_of, days_of, no_replay, tea, weekly }
+import ./helpers { amount, available, date_of, days_of, march, no_replay, out, tea, weekly }
 import ./quantities { DailyUnits, Risk }
 import ./replay { Shortage }
 import ./schedule { no_days }
@@ -61,6 +61,14 @@ test "an order isn't due a day early when the spare stock is a multiple of the a
 test "an item that was never available gets no advice" {
   expect advise(tea, days_of([]), date_of(0), thursday, no_days) is none
   expect advise(tea, days_of([none, none]), date_of(0), thursday, no_days) is none
+}
+
+test "closed days with no row are used, but aren't enough for advice" {
+  closed = Day { ..available(1, 0), source: :closed }
+  expect advise(tea, [closed, out(2, 0)], march(1), thursday, weekly([:sun])) is none
+
+  monday = Day { ..available(2, 0), source: each(:row, :zero_gap) }
+  expect advise(tea, [closed, monday], march(1), thursday, weekly([:sun]))?.days_used == 2
 }
 
 test "days when the shelf was empty change no model, level or order, wherever they fall" (

@@ -1,6 +1,5 @@
 // An item's rows in the sales file, and what's filled in for the days that have none.
 import time { Date, epoch_day }
-import ./counting { demand_days }
 import ./quantities { DailyUnits }
 import ./schedule { Weekdays, weekday_of }
 
@@ -49,7 +48,7 @@ pub fn History.add(edit self, day: Day) {
   @records[day.date] = day
 }
 
-pub fn History.has_record(self, date: Date) -> Bool { @records.has(date) }
+pub spec fn History.has_record(self, date: Date) -> Bool { @records.has(date) }
 
 // Says whether the dates rise, so that none comes twice.
 spec fn is_in_order(days: [Day]) -> Bool {
@@ -204,10 +203,4 @@ fn is_closed_since(since: Date, today: Date, closed: Weekdays) -> Bool {
   }
 
   true
-}
-
-// Says whether any of the days that count has a record, or was an open day. The others had no sales
-// only because the shop was closed, so by themselves they say nothing about demand.
-pub fn History.shows_demand(self, days: [Day], closed: Weekdays) -> Bool {
-  demand_days(days).any(day => @has_record(day.date) or not closed.has(weekday_of(day.date)))
 }

@@ -8,7 +8,7 @@ import time { Date, epoch_day }
 import ./advice { Entry }
 import ./counting { days_that_count }
 import ./fit
-import ./history { Gaps, History }
+import ./history { Day, Gaps, History }
 import ./input { Item, Sales, Supplier }
 import ./purchasing
 import ./replay
@@ -130,20 +130,20 @@ fn entry_for(item: Item, sales: Sales, options: Options) -> Entry {
       and tonight == sales.last_date
       and closed == options.closed
       and replay_from == weeks_back(sales.last_date, options.weeks_to_replay())
-      and last History.days returned filled
-      and days == filled
-  }
-
-  claim if succeeds {
-    result.item == item
-      and if result.advice is not none {
-        sales.histories.has(item.name)
-          and last advice.advise returned given
-          and identical(result.advice, given)
+      and if sales.histories.has(item.name) {
+        last History.days returned filled and days == filled
+      } else {
+        days.is_empty()
       }
   }
 
-  // There's advice just when a day counts that has a row, or when the shop was open.
+  claim if succeeds {
+    result.item == item and last advice.advise returned given and identical(result.advice, given)
+  }
+
+  // In the terms of the buyer's files, there's advice just when a day counts that has a row, or
+  // when the shop was open.
+  claim if succeeds and result.advice is not none { sales.histories.has(item.name) }
   claim if succeeds and sales.histories.get(item.name) is some(own) {
     last History.days returned days
       and (result.advice is not none) == days_that_count(days).any(day => {
@@ -151,27 +151,26 @@ fn entry_for(item: Item, sales: Sales, options: Options) -> Entry {
       })
   }
 
-  history = sales.histories.get(item.name)
-    else return Entry { item, days_unavailable: 0, days_presumed_out: 0, advice: none }
-  first = weeks_back(sales.last_date, options.history_weeks)
-  days = history.days(first, sales.last_date, options.gaps, options.closed) catch missing {
-    fail Failure.invalid_input(
-      "{options.sales.text()}: {item.name} has no row for {missing.date} "
-        + "({weekday_of(missing.date).title}). Name closed weekdays with --closed, "
-        + "or say what a missing day means with --gaps zero or --gaps unavailable"
-    )
-  }
-
+  days = days_of(item, sales, options)
   replay_from = weeks_back(sales.last_date, options.weeks_to_replay())
   Entry {
     item,
     days_unavailable: days.count(day => not day.was_available),
     days_presumed_out: days.count(day => day.is_presumed_out()),
-    advice: if history.shows_demand(days, options.closed) {
-      advice.advise(item, days, replay_from, sales.last_date, options.closed)
-    } else {
-      none
-    },
+    advice: advice.advise(item, days, replay_from, sales.last_date, options.closed),
+  }
+}
+
+// Returns the days in the item's history, which are none if it has no rows.
+fn days_of(item: Item, sales: Sales, options: Options) -> List<Day> {
+  history = sales.histories.get(item.name) else return []
+  first = weeks_back(sales.last_date, options.history_weeks)
+  history.days(first, sales.last_date, options.gaps, options.closed) catch missing {
+    fail Failure.invalid_input(
+      "{options.sales.text()}: {item.name} has no row for {missing.date} "
+        + "({weekday_of(missing.date).title}). Name closed weekdays with --closed, "
+        + "or say what a missing day means with --gaps zero or --gaps unavailable"
+    )
   }
 }
 
