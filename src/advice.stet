@@ -165,7 +165,7 @@ pub fn advise(
 
   daily = fit.best_model(counted.map(day => day.sold)) else panic("a day counts")
   wait = item.order_days.wait()
-  model_level = levels.reorder_level(daily, item.lead_days, wait, item.risk)
+  model_level = levels.model_level(daily, item.lead_days, wait, item.risk)
   stretch_sales = stretches.totals(counted, item.lead_days, wait)
   level = stretches.raise(model_level, stretch_sales, item.risk)
   pace = Pace { units: counting.units_sold(counted), days: counted.size }
@@ -226,5 +226,5 @@ pub proof fn less_risk_never_lowers_the_advised_level(
   claim safer.level >= advice.level
 
   end = search_end(item, advice.daily)
-  levels.less_risk_never_lowers_the_level(chances, less_risk, item.risk, 0, end)
+  levels.less_risk_never_lowers_the_model_level(chances, less_risk, item.risk, 0, end)
 }

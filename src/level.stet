@@ -1,4 +1,5 @@
-// Sets a model's reorder level: the least stock that keeps the chance of running out acceptable.
+// Sets the model's level: the least stock that keeps its chance of running out acceptable.
+// stretches.stet may then raise that, to give the reorder level.
 import ./demand { Demand }
 import ./quantities { LeadDays, Risk, Stock }
 import ./schedule { Wait }
@@ -7,7 +8,7 @@ pub type PerMillion = Int where 0 <= it <= 1_000_000
 
 // Stock is looked at after closing, on each order evening. If nothing is ordered then, the stock
 // has to last for the wait until the next one, and then for as long as a delivery takes.
-pub fn reorder_level(daily: Demand, lead_days: LeadDays, wait: Wait, risk: Risk) -> Stock {
+pub fn model_level(daily: Demand, lead_days: LeadDays, wait: Wait, risk: Risk) -> Stock {
   lowest_safe_level(daily.over(lead_days + wait), risk)
 }
 
@@ -66,7 +67,7 @@ fn lowest_safe_level(demand: Demand, risk: Risk) -> Stock {
     if agrees_with(chances) { is_just_safe(result, chances, risk) }
   }
 
-  // It's the level that `less_risk_never_lowers_the_level` is about.
+  // It's the level that `less_risk_never_lowers_the_model_level` is about.
   claim every chances: List<PerMillion> {
     if agrees_with(chances) {
       result == bisection(chances, risk, 0, upper_end(demand.mean, demand.variance))
@@ -108,8 +109,8 @@ pub spec fn bisection(chances: [PerMillion], risk: Risk, low: Int, high: Int) ->
   }
 }
 
-// Asking for fewer shortages never lowers a reorder level, whatever the table holds.
-pub proof fn less_risk_never_lowers_the_level(
+// Asking for fewer shortages never lowers the model's level, whatever the table holds.
+pub proof fn less_risk_never_lowers_the_model_level(
   chances: [PerMillion],
   strict: Risk,
   loose: Risk,
@@ -123,7 +124,7 @@ pub proof fn less_risk_never_lowers_the_level(
 
   if low < high {
     middle = low + (high - low) / 2
-    less_risk_never_lowers_the_level(chances, strict, loose, low, middle)
-    less_risk_never_lowers_the_level(chances, strict, loose, middle + 1, high)
+    less_risk_never_lowers_the_model_level(chances, strict, loose, low, middle)
+    less_risk_never_lowers_the_model_level(chances, strict, loose, middle + 1, high)
   }
 }

@@ -70,7 +70,7 @@ spec fn is_consecutive(days: [Day]) -> Bool {
   every at in 0..days.size { epoch_day(days[at].date) == epoch_day(days[0].date) + at }
 }
 
-// Says whether the level covers every stretch from an order evening until the next one's delivery.
+// Says whether the level covers the days from each order evening until the next one's delivery.
 spec fn covers_each_order(days: [Day], level: Int, lead_days: Size, order_days: OrderDays) -> Bool {
   every today in 0..days.size {
     since = through_last_order(days[..max(today - lead_days, 0)], order_days)
@@ -78,7 +78,8 @@ spec fn covers_each_order(days: [Day], level: Int, lead_days: Size, order_days: 
   }
 }
 
-spec fn covers_each_stretch(days: [Day], level: Int, length: Size) -> Bool {
+// Says whether the level covers every run of this many replayed days, including any days out.
+spec fn covers_each_run(days: [Day], level: Int, length: Size) -> Bool {
   every today in 0..days.size {
     days[max(today + 1 - length, 0)..today + 1].sum(day => Int(day.sold)) <= level
   }
@@ -97,13 +98,8 @@ proof fn last_order_is_within_the_wait(days: [Day], order_days: OrderDays) {
   }
 }
 
-proof fn stretches_cover_orders(
-  days: [Day],
-  level: Int,
-  lead_days: LeadDays,
-  order_days: OrderDays,
-) {
-  require is_consecutive(days), covers_each_stretch(days, level, lead_days + order_days.wait())
+proof fn runs_cover_orders(days: [Day], level: Int, lead_days: LeadDays, order_days: OrderDays) {
+  require is_consecutive(days), covers_each_run(days, level, lead_days + order_days.wait())
 
   claim covers_each_order(days, level, lead_days, order_days)
 
@@ -152,11 +148,10 @@ pub fn replay(
   // Nobody is turned away if the level lasts from each order evening until the next one's delivery,
   // which is never longer than the lead time and the wait.
   claim if covers_each_order(days, level, lead_days, order_days) { result.shortages.is_empty() }
-  claim if is_consecutive(days)
-      and covers_each_stretch(days, level, lead_days + order_days.wait()) {
+  claim if is_consecutive(days) and covers_each_run(days, level, lead_days + order_days.wait()) {
     result.shortages.is_empty()
   } by {
-    stretches_cover_orders(days, level, lead_days, order_days)
+    runs_cover_orders(days, level, lead_days, order_days)
   }
 
   var on_hand: Size = level, on_order: Size = 0, sold: Size = 0

@@ -35,19 +35,19 @@ test "it orders only on order evenings, and a delivery may come on any day" {
 
 test "no days give an empty replay" { expect replay([], 4, 3, 1, every_day) == no_replay }
 
-test "a level that covers the busiest stretch until a delivery is never short" (
+test "a level that covers the busiest run of days until a delivery is never short" (
   wanted: List<Few>,
   lead_days: ShortLead,
   pack_size: PackSize,
   drawn: OrderDays?,
 ) {
   order_days = drawn else every_day
-  stretches = List.filled_by(
+  runs = List.filled_by(
     wanted.size,
     at => wanted[at..].first_items(lead_days + order_days.wait()).sum(units => Int(units)),
   )
   days = days_of(wanted.map(units => DailyUnits(units)))
-  expect replay(days, stretches.max() else 0, lead_days, pack_size, order_days).shortages.is_empty()
+  expect replay(days, runs.max() else 0, lead_days, pack_size, order_days).shortages.is_empty()
 }
 
 // The model moves one unit and one pack at a time, and keeps the day on which each pack is due.
