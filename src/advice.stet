@@ -7,11 +7,11 @@ import ./history { Day }
 import ./input { Item }
 import ./level as levels { PerMillion }
 import ./libm { Libm }
-import ./order { Order, Pace }
+import ./order { Amount, Order, Pace }
 import ./quantities { Risk, Stock }
 import ./replay { Replay }
 import ./replay_days
-import ./schedule { Weekdays, weekday_of }
+import ./schedule { Weekday, Weekdays, weekday_of }
 import ./stretches { Stretches }
 
 pub data Advice {
@@ -43,63 +43,11 @@ pub fn advise(
   tonight: Date,
   closed: Weekdays,
 ) -> Advice? uses Libm {
-  spec stock = item.on_hand + item.on_order
-  spec weekday = weekday_of(tonight)
-
-  // An order is due just when the item's stock, with what's on its way, is below its level, and is
-  // placed tonight just if its supplier takes orders then.
-  claim if result is some(advice) {
-    (advice.order is :now(_) | :due(_, _, _)) == (stock < advice.level)
-      and (advice.order is :now(_)) == (stock < advice.level and item.order_days.has(weekday))
-  }
-
-  // It's then the fewest whole packs that reach the level.
-  claim if result is some(advice) and advice.order is :now(amount) {
-    amount.units == amount.packs * item.pack_size
-      and advice.level <= stock + amount.units < advice.level + item.pack_size
-  }
-
-  // If it can't be placed tonight, it waits for the next order evening. It may run out just if the
-  // stock is less than average sales until then and over the lead time.
-  claim if result is some(advice) and advice.order is :due(evening, may_run_out, _) {
-    counted = days_that_count(days)
-    sold = counted.sum(day => Int(day.sold))
-    later = item.order_days.days_until_next(weekday)
-    evening == weekday.plus(later)
-      and item.order_days.has(evening)
-      and may_run_out == (stock * counted.size < (later + item.lead_days) * sold)
-  }
-
-  // It gets its amount just if the shop is closed from tomorrow through that evening, when the
-  // buyer has no later sales to ask with. That too is the fewest whole packs that reach the level.
-  claim if result is some(advice) and advice.order is :due(_, _, amount) {
-    later = item.order_days.days_until_next(weekday)
-    (amount is not none) == every ahead in 1..=later { closed.has(weekday.plus(ahead)) }
-  }
-
-  claim if result is some(advice) and advice.order is :due(_, _, some(amount)) {
-    amount.units == amount.packs * item.pack_size
-      and advice.level <= stock + amount.units < advice.level + item.pack_size
-  }
-
-  // Otherwise, unless the level is zero, it's due on the first order evening when the stock is
-  // below the level, at the average sales of the days that count.
-  claim if result is some(advice) { (advice.order is :not_needed) == (advice.level == 0) }
-  claim if result is some(advice) and advice.order is :in_days(later) {
-    counted = days_that_count(days)
-    sold = counted.sum(day => Int(day.sold))
-    spare = stock - advice.level
-    item.order_days.has(weekday.plus(later))
-      and spare * counted.size < later * sold
-      and every sooner in 0..later {
-        if item.order_days.has(weekday.plus(sooner)) { sooner * sold <= spare * counted.size }
-      }
-  }
-
   // There's advice just when a day counts, other than a closed day with no row.
   claim (result is not none) == days_that_count(days).any(day => day.source is not :closed)
 
-  // The model is fitted to the sales of just those days, once each.
+  // The model is fitted once, to the sales of just the days that count.
+  claim fit.best_model.calls.size == if result is none { 0 } else { 1 }
   claim before fit.best_model(sales) { sales == days_that_count(days).map(day => day.sold) }
   claim if result is some(advice) {
     advice.days_used == days_that_count(days).size
@@ -107,7 +55,32 @@ pub fn advise(
       and identical(daily, advice.daily)
   }
 
-  // The replay is on the item's own terms and at the advised level.
+  // The model's level is the least that meets the item's own risk, by the model's chances over the
+  // lead time and the supplier's wait.
+  claim before levels.shortage_chance(asked, _) {
+    last fit.best_model returned some(daily)
+      and is_total_of(asked, daily, item.lead_days + item.order_days.wait())
+  }
+
+  claim every chances: List<PerMillion> {
+    if result is some(advice) and levels.agrees_with(chances) {
+      has_model_level_for(item, advice, chances)
+    }
+  }
+
+  // The level is the lowest, from the model's on, that the item's sales didn't outrun too often.
+  claim if result is some(advice) {
+    stretches.is_just_enough(advice.level, advice.model_level, past_sales(item, days), item.risk)
+  }
+
+  // The order is for the right evening, and has the fewest whole packs that reach the level.
+  claim if result is some(advice) {
+    has_right_order(advice, item, days_that_count(days), weekday_of(tonight), closed)
+  }
+
+  // The replay has every recent day, and is on the item's own terms and at the advised level.
+  claim before replay.replay(replayed, _, _, _, _) { skips_nothing(replayed, days, replay_from) }
+  claim before replay.replay(replayed, _, _, _, _) { fills_days_out(replayed, days, replay_from) }
   claim before replay.replay(_, _, lead_days, pack_size, order_days) {
     lead_days == item.lead_days and pack_size == item.pack_size and order_days == item.order_days
   }
@@ -116,48 +89,6 @@ pub fn advise(
     last replay.replay(_, level, _, _, _) returned outcome
       and level == advice.level
       and outcome == advice.replay
-  }
-
-  // If a recent day counts, the replay skips no date, and takes no day for less than it sold.
-  claim before replay.replay(replayed, _, _, _, _) {
-    if days_that_count(days).any(day => day.date >= replay_from) {
-      replay_days.leaves_nothing_out(replayed, days.filter(day => day.date >= replay_from), days)
-    } else {
-      replayed.is_empty()
-    }
-  }
-
-  // An empty shelf isn't taken for no demand: up to any date, the days out get average demand.
-  claim before replay.replay(replayed, _, _, _, _) {
-    recorded = days.filter(day => day.date >= replay_from)
-    every end in 0..=replayed.size {
-      replay_days.averages_days_out(replayed[..end], recorded[..end], days)
-    }
-  }
-
-  // The model's level is found from its chances over the lead time and the supplier's wait.
-  claim before levels.shortage_chance(asked, _) {
-    last fit.best_model returned some(daily)
-      and is_total_of(asked, daily, item.lead_days + item.order_days.wait())
-  }
-
-  claim fit.best_model.calls.size == if result is none { 0 } else { 1 }
-
-  // It meets the item's own risk, and one unit less wouldn't.
-  claim every chances: List<PerMillion> {
-    if result is some(advice) and levels.agrees_with(chances) {
-      has_model_level_for(item, advice, chances)
-    }
-  }
-
-  // Whatever the model says, the item's own sales don't outrun its level too often.
-  claim if result is some(advice) {
-    not stretches.is_outrun(advice.level, past_sales(item, days), item.risk)
-  }
-
-  // The level is never below the model's, and is only above it as far as that takes.
-  claim if result is some(advice) {
-    stretches.is_just_enough(advice.level, advice.model_level, past_sales(item, days), item.risk)
   }
 
   counted = counting.demand_days(days)
@@ -182,6 +113,8 @@ pub fn advise(
     stretches: stretches.tally(stretch_sales, model_level),
   }
 }
+
+// Below are the terms that those claims use, for the level, the order and the replay in turn.
 
 spec fn is_total_of(total: Demand, daily: Demand, day_count: Int) -> Bool {
   total.model == daily.model
@@ -227,4 +160,71 @@ pub proof fn less_risk_never_lowers_the_advised_level(
 
   end = search_end(item, advice.daily)
   levels.less_risk_never_lowers_the_model_level(chances, less_risk, item.risk, 0, end)
+}
+
+// Says whether the order is the one that the item's stock calls for, with what's on its way.
+// Average sales are `sold` in `counted.size` days, and are compared without dividing.
+spec fn has_right_order(
+  advice: Advice,
+  item: Item,
+  counted: [Day],
+  tonight: Weekday,
+  closed: Weekdays,
+) -> Bool {
+  stock = item.on_hand + item.on_order
+  sold = counted.sum(day => Int(day.sold))
+  match advice.order {
+    // It's below the level, and its supplier takes orders tonight.
+    :now(amount) => {
+      stock < advice.level
+        and item.order_days.has(tonight)
+        and is_fewest_packs(amount, item, advice.level)
+    }
+    // It's below the level, and waits for the next order evening. It may run out just if the stock
+    // is less than average sales until then and over the lead time. It gets its amount just if the
+    // shop is closed from tomorrow through that evening, so there are no later sales to ask with.
+    :due(evening, may_run_out, amount) => {
+      later = item.order_days.days_until_next(tonight)
+      stock < advice.level
+        and not item.order_days.has(tonight)
+        and evening == tonight.plus(later)
+        and item.order_days.has(evening)
+        and may_run_out == (stock * counted.size < (later + item.lead_days) * sold)
+        and (amount is not none) == every ahead in 1..=later { closed.has(tonight.plus(ahead)) }
+        and if amount is some(known) { is_fewest_packs(known, item, advice.level) }
+    }
+    // That's the first order evening when average sales have taken the stock below the level.
+    :in_days(later) => {
+      spare = stock - advice.level
+      0 < advice.level <= stock
+        and item.order_days.has(tonight.plus(later))
+        and spare * counted.size < later * sold
+        and every sooner in 0..later {
+          if item.order_days.has(tonight.plus(sooner)) { sooner * sold <= spare * counted.size }
+        }
+    }
+    :not_needed => advice.level == 0
+  }
+}
+
+spec fn is_fewest_packs(amount: Amount, item: Item, level: Int) -> Bool {
+  amount.units == amount.packs * item.pack_size
+    and level <= item.on_hand + item.on_order + amount.units < level + item.pack_size
+}
+
+// If a recent day counts, the replay skips no date, and takes no day for less than it sold.
+spec fn skips_nothing(replayed: [Day], days: [Day], replay_from: Date) -> Bool {
+  if days_that_count(days).any(day => day.date >= replay_from) {
+    replay_days.leaves_nothing_out(replayed, days.filter(day => day.date >= replay_from), days)
+  } else {
+    replayed.is_empty()
+  }
+}
+
+// An empty shelf isn't taken for no demand: up to any date, the days out get average demand.
+spec fn fills_days_out(replayed: [Day], days: [Day], replay_from: Date) -> Bool {
+  recorded = days.filter(day => day.date >= replay_from)
+  replayed.size <= recorded.size and every end in 0..=replayed.size {
+    replay_days.averages_days_out(replayed[..end], recorded[..end], days)
+  }
 }
