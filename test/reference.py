@@ -6,21 +6,21 @@ with no bisection, and its count models use no lgamma or continued fraction. Its
 fractions, and it moves stock a pack and a day at a time.
 """
 import collections
+import dataclasses
 import datetime
 import itertools
 import math
 import os
 import random
 import re
-import shlex
 import statistics
 import subprocess
 from decimal import ROUND_HALF_UP, Decimal
 from fractions import Fraction
 
-LAST_DATE = datetime.date(2026, 6, 30)
-rng = random.Random(1)
+END_OF_JUNE = datetime.date(2026, 6, 30)
 WEEKDAYS = "Mon Tue Wed Thu Fri Sat Sun".split()
+rng = random.Random(1)
 
 Supplier = collections.namedtuple("Supplier", "name order_days minimum_packs")
 ANY_EVENING = Supplier("", tuple(WEEKDAYS), 0)
@@ -32,23 +32,54 @@ Item = collections.namedtuple(
 Day = collections.namedtuple("Day", "date sold available")
 
 
-def dates(count):
-    """Returns this many dates, which end on the last one."""
-    return [LAST_DATE - datetime.timedelta(age) for age in reversed(range(count))]
+@dataclasses.dataclass(frozen=True)
+class Options:
+    """What a run is told. An option that's None or empty is left off the command line."""
+
+    gaps: str = None
+    history_weeks: int = None
+    replay_weeks: int = None
+    closed: list = ()
+    suppliers: list = ()
+
+    def arguments(self):
+        values = {
+            "--gaps": self.gaps,
+            "--history-weeks": self.history_weeks,
+            "--replay-weeks": self.replay_weeks,
+            "--closed": " ".join(self.closed),
+            "--suppliers": self.suppliers and "suppliers.csv",
+        }
+        return [str(word) for name, value in values.items() if value for word in (name, value)]
+
+    def history_days(self):
+        return 7 * (self.history_weeks or 52)
+
+    def replay_days(self):
+        return 7 * self.replay_weeks if self.replay_weeks else min(7 * 8, self.history_days())
+
+
+def dates(count, last):
+    """Returns this many dates, which end on `last`."""
+    return [last - datetime.timedelta(age) for age in reversed(range(count))]
 
 
 def weekday(date, days_later=0):
     return WEEKDAYS[(date + datetime.timedelta(days_later)).weekday()]
 
 
-def days_until_order(supplier):
-    return min(days for days in range(7) if weekday(LAST_DATE, days) in supplier.order_days)
+def days_until_order(supplier, tonight):
+    return min(days for days in range(7) if weekday(tonight, days) in supplier.order_days)
 
 
 def days_to_cover(item):
     """Returns the lead time and the most days from one order evening to the next."""
-    evenings = [date for date in dates(14) if weekday(date) in item.supplier.order_days]
-    return item.lead_days + max((b - a).days for a, b in zip(evenings, evenings[1:]))
+    evenings = [at for at, day in enumerate(WEEKDAYS * 2) if day in item.supplier.order_days]
+    return item.lead_days + max(b - a for a, b in zip(evenings, evenings[1:]))
+
+
+def last_date(shop):
+    return max(row.date for rows in shop.values() for row in rows)
 
 
 def chances(model, mean, variance):
@@ -121,16 +152,16 @@ def reorder_level(item, model, mean, variance):
             return level
 
 
-def history(rows, weeks, gaps, closed):
+def history(rows, tonight, options):
     """Fills in every day since the item's first row, and then keeps the last weeks."""
     by_date, days = {row.date: row for row in rows}, []
-    for date in dates((LAST_DATE - min(by_date, default=LAST_DATE)).days + 1):
+    for date in dates((tonight - min(by_date, default=tonight)).days + 1, tonight):
         if date in by_date:
             days.append(by_date[date])
         elif days:
-            had_no_sales = gaps == "zero" or weekday(date) in closed
+            had_no_sales = options.gaps == "zero" or weekday(date) in options.closed
             days.append(Day(date, 0, had_no_sales and days[-1].available))
-    return days[-7 * weeks :]
+    return days[-options.history_days() :]
 
 
 def days_that_count(days):
@@ -142,20 +173,20 @@ def with_noun(count, noun):
     return f"{count:,} {noun}{'' if count == 1 else 's'}"
 
 
-def reorder(item, level, average, closed):
+def reorder(item, level, average, tonight, closed):
     stock, packs, wait = item.on_hand + item.on_order, 0, 0
     while stock + packs * item.pack_size < level:
         packs += 1
     amount = f"buy {with_noun(packs, 'pack')} ({with_noun(packs * item.pack_size, 'unit')})"
-    if packs and weekday(LAST_DATE) not in item.supplier.order_days:
-        to_come = [weekday(LAST_DATE, n + 1) for n in range(days_until_order(item.supplier))]
+    if packs and weekday(tonight) not in item.supplier.order_days:
+        to_come = [weekday(tonight, n + 1) for n in range(days_until_order(item.supplier, tonight))]
         return f"due on {to_come[-1]}" + (f": {amount}" if set(to_come) <= set(closed) else "")
     if packs:
         return f"now: {amount}"
     if level == 0:
         return "not needed"
 
-    while stock >= level or weekday(LAST_DATE, wait) not in item.supplier.order_days:
+    while stock >= level or weekday(tonight, wait) not in item.supplier.order_days:
         stock -= average
         wait += 1
     return f"in about {with_noun(wait, 'day')}"
@@ -212,7 +243,7 @@ def is_outrun(level, stretches, risk_percent):
     return len(stretches) >= 28 and Fraction(100 * outran, len(stretches)) > most_percent
 
 
-def expected_rows(item, rows, days, closed, replay_from, presumed_out, replayed_packs):
+def expected_rows(item, rows, days, tonight, closed, replay_from, presumed_out, replayed_packs):
     """Yields each of the item's rows in the report, with the first word of its section.
 
     It adds the packs that the replay orders on each date to `replayed_packs`.
@@ -232,7 +263,7 @@ def expected_rows(item, rows, days, closed, replay_from, presumed_out, replayed_
     while is_outrun(level, stretches, item.risk_percent):
         level += 1
 
-    order = reorder(item, level, Fraction(sum(sales), used), closed)
+    order = reorder(item, level, Fraction(sum(sales), used), tonight, closed)
     per_day = Decimal(mean).quantize(Decimal("0.01"), ROUND_HALF_UP)
     yield "Advice", [model, used, out, per_day, level, *stock, order]
 
@@ -246,7 +277,7 @@ def expected_rows(item, rows, days, closed, replay_from, presumed_out, replayed_
 
     sold_out = sum(not day.available for day in counted)
     outran = sum(units > model_level for units in stretches)
-    until_delivery = days_until_order(item.supplier) + item.lead_days
+    until_delivery = days_until_order(item.supplier, tonight) + item.lead_days
     warnings = [
         (used < 28, f"its level rests on only {with_noun(used, 'day')}"),
         (sold_out, f"demand may be higher, as it sold out on {sold_out} of the days used"),
@@ -272,20 +303,20 @@ def expected_rows(item, rows, days, closed, replay_from, presumed_out, replayed_
         yield "Warnings", ["; ".join(words for applies, words in warnings if applies)]
 
 
-def supplier_rows(supplier, shop, advice_rows, replayed_packs):
+def supplier_rows(supplier, shop, advice_rows, replayed_packs, tonight):
     """Yields each of the supplier's rows in the report, with the first word of its section."""
-    tonight, minimum = 0, supplier.minimum_packs
+    bought, minimum = 0, supplier.minimum_packs
     for item, row in zip(shop, advice_rows):
         if item.supplier == supplier and row[-1].startswith("now"):
             packs, units = re.findall(r"\d+", row[-1].replace(",", ""))
-            tonight += int(packs)
+            bought += int(packs)
             yield "Orders", [item.name, packs, units]
 
-    days = days_until_order(supplier)
-    next_order = weekday(LAST_DATE, days) if days else "tonight"
-    under_by = minimum - tonight if 0 < tonight < minimum else 0
+    days = days_until_order(supplier, tonight)
+    next_order = weekday(tonight, days) if days else "tonight"
+    under_by = minimum - bought if 0 < bought < minimum else 0
     under = sum(packs < minimum for packs in replayed_packs.values())
-    yield "Suppliers", [next_order, tonight, minimum, under_by, len(replayed_packs), under]
+    yield "Suppliers", [next_order, bought, minimum, under_by, len(replayed_packs), under]
 
 
 def day_of_sales(kind, size):
@@ -298,36 +329,37 @@ def day_of_sales(kind, size):
     return rng.choice([0, 1, 1, 1, 2])  # The spare stock is often a multiple of this one's average.
 
 
-def made_up_rows(kind, has_gaps):
+def made_up_rows(kind, tonight, has_gaps):
     size, rows = rng.randint(2, 90), []
     day_count = rng.choice([rng.randint(0, 6), rng.randint(7, 40), 120, 120, 400])
     out_chance = rng.choice([0, 0.1, 0.1, 0.1, 0.5, 1])
     gap_chance = rng.choice([0, 0.2, 0.9]) if has_gaps else 0
-    for date in dates(day_count):
+    for date in dates(day_count, tonight):
         sold, available = day_of_sales(kind, size), rng.random() >= out_chance
         if rng.random() >= gap_chance:
             rows.append(Day(date, sold if available or rng.random() < 0.3 else 0, available))
     return rows
 
 
-def made_up_shop(item_count, has_gaps):
+def made_up_shop(item_count, tonight, has_gaps):
+    """Returns each item with its rows in the sales file."""
     shop = {}
     for number in range(item_count):
         risk_percent = rng.choice([0.0001, 0.1, 2.5, 10, 45, 90])
         terms = rng.randint(0, 21), rng.randint(1, 24), risk_percent
         item = Item(f"item{number}", *terms, rng.randint(0, 40), rng.randint(0, 40))
-        shop[item] = made_up_rows(number % 4, has_gaps)
+        shop[item] = made_up_rows(number % 4, tonight, has_gaps)
     return shop
 
 
-def standing_orders(item_count, weeks):
+def standing_orders(item_count, days):
     """Returns a shop whose items sell the same every day but one."""
     shop = {}
     for number in range(item_count):
-        usual, odd_date = rng.randint(1, 90), rng.choice(dates(7 * weeks))
+        usual, odd_date = rng.randint(1, 90), rng.choice(days)
         odd = rng.choice([0, rng.randint(0, 2 * usual)])
         item = Item(f"item{number}", rng.randint(0, 21), 1, rng.choice([1, 90]), 0, 0)
-        shop[item] = [Day(d, odd if d == odd_date else usual, True) for d in dates(7 * weeks)]
+        shop[item] = [Day(d, odd if d == odd_date else usual, True) for d in days]
     return shop
 
 
@@ -347,25 +379,25 @@ def supplied_by(suppliers, shop):
 
 def closed_on(closed, shop):
     """Drops most of the rows on closed weekdays, but none of tonight's."""
+    tonight = last_date(shop)
 
     def is_open(date):
-        return weekday(date) not in closed or date == LAST_DATE or rng.random() < 0.1
+        return weekday(date) not in closed or date == tonight or rng.random() < 0.1
 
     return {item: [row for row in rows if is_open(row.date)] for item, rows in shop.items()}
 
 
-def printed_rows(shop, options, suppliers):
+def printed_rows(shop, options):
     """Runs the program, and returns each section's rows as lists of cells."""
     with open("items.csv", "w") as items:
         print(*Item._fields[1:], "item", sep=",", file=items)
         for item in shop:
             print(*item[1:-1], item.supplier.name, item.name, sep=",", file=items)
 
-    if suppliers:
-        options = [*options, "--suppliers", "suppliers.csv"]
+    if options.suppliers:
         with open("suppliers.csv", "w") as file:
             print("supplier,order_days,minimum_packs", file=file)
-            for name, days, minimum in suppliers:
+            for name, days, minimum in options.suppliers:
                 print(name, " ".join(rng.sample(days, len(days))), minimum, sep=",", file=file)
 
     lines = [
@@ -377,7 +409,7 @@ def printed_rows(shop, options, suppliers):
     with open("sales.csv", "w") as sales:
         sales.writelines(["item,date,sold,available\n", *lines])
 
-    command = [os.environ["PROGRAM"], "items.csv", "sales.csv", *options]
+    command = [os.environ["PROGRAM"], "items.csv", "sales.csv", *options.arguments()]
     sections = {}
     for section in subprocess.check_output(command, text=True).split("\n\n"):
         title, *rows = section.splitlines()
@@ -386,84 +418,106 @@ def printed_rows(shop, options, suppliers):
     return sections
 
 
-def compare(shop, options="", history_weeks=52, replay_weeks=8, gaps=None, suppliers=(), closed=()):
+def compare(shop, options):
     """Checks one run of the program, and returns its report's rows as one text."""
     expected = collections.defaultdict(list)
     replayed = collections.defaultdict(collections.Counter)
-    replay_from = dates(7 * replay_weeks)[0]
+    tonight, gaps, closed = last_date(shop), options.gaps, options.closed
+    replay_from = dates(options.replay_days(), tonight)[0]
     for item, rows in shop.items():
-        days = history(rows, history_weeks, gaps, closed)
+        days = history(rows, tonight, options)
         out_with_no_row = [day for day in set(days) - set(rows) if not day.available]
         presumed_out = sum(gaps == "zero" or weekday(day.date) in closed for day in out_with_no_row)
         packs = replayed[item.supplier]
-        wanted = expected_rows(item, rows, days, closed, replay_from, presumed_out, packs)
+        wanted = expected_rows(item, rows, days, tonight, closed, replay_from, presumed_out, packs)
         for section, cells in wanted:
             expected[section].append([item.name, *map(str, cells)])
 
-    for supplier in suppliers:
-        for section, cells in supplier_rows(supplier, shop, expected["Advice"], replayed[supplier]):
+    for supplier in options.suppliers:
+        wanted = supplier_rows(supplier, shop, expected["Advice"], replayed[supplier], tonight)
+        for section, cells in wanted:
             expected[section].append([supplier.name, *map(str, cells)])
 
     if "Shortages" not in expected:
         expected["The"] = []  # "The replay found no shortages." takes that section's place.
 
-    printed = printed_rows(shop, shlex.split(options), suppliers)
+    printed, arguments = printed_rows(shop, options), options.arguments()
     assert printed.keys() == expected.keys(), printed.keys()
     for section, rows in expected.items():
         for wanted, got in zip(rows, printed[section]):
-            assert got == wanted, f"with '{options}', expected {wanted}, but got {got}"
-        assert len(rows) == len(printed[section]), f"with '{options}', {section} has other rows"
+            assert got == wanted, f"with {arguments}, expected {wanted}, but got {got}"
+        assert len(rows) == len(printed[section]), f"with {arguments}, {section} has other rows"
     return str(printed)
 
 
-gappy_shop = made_up_shop(300, has_gaps=True)
-reports = [
-    compare(made_up_shop(900, has_gaps=False)),
-    compare(gappy_shop, "--gaps zero", gaps="zero"),
-    compare(gappy_shop, "--gaps unavailable", gaps="unavailable"),
-    compare(gappy_shop, "--gaps zero --history-weeks 5 --replay-weeks 2", 5, 2, "zero"),
-]
+def check_every_kind_of_answer():
+    gappy_shop = made_up_shop(300, END_OF_JUNE, has_gaps=True)
+    reports = [
+        compare(made_up_shop(900, END_OF_JUNE, has_gaps=False), Options()),
+        compare(gappy_shop, Options(gaps="zero")),
+        compare(gappy_shop, Options(gaps="unavailable")),
+        compare(gappy_shop, Options(gaps="zero", history_weeks=5, replay_weeks=2)),
+    ]
 
-# The shops have to reach every kind of answer, or agreeing on them would show little.
-for words in [
-    *["Poisson", "bell curve", "bursty", "now: buy", "in about", "not needed", "no advice"],
-    *["only 3 days", "only 4 days", "sold out on", "holding none", "for 1 day out", "days out"],
-]:
-    assert all(words in report for report in reports), f"a report has no '{words}'"
-assert any("no recent day" in report for report in reports)
-assert any("was raised from" in report for report in reports)
-assert ["taken as out" in report for report in reports] == [False, True, False, True]
+    # The shops have to reach every kind of answer, or agreeing on them would show little.
+    for words in [
+        *["Poisson", "bell curve", "bursty", "now: buy", "in about", "not needed", "no advice"],
+        *["only 3 days", "only 4 days", "sold out on", "holding none", "for 1 day out", "days out"],
+    ]:
+        assert all(words in report for report in reports), f"a report has no '{words}'"
+    assert any("no recent day" in report for report in reports)
+    assert any("was raised from" in report for report in reports)
+    assert ["taken as out" in report for report in reports] == [False, True, False, True]
 
-# In a long history, one day can be so far out that its chance is too small for a float.
-compare(standing_orders(40, 260), "--history-weeks 260", 260)
 
-# The last few suppliers have no items. Tonight is each weekday in turn.
-suppliers = made_up_suppliers()
-for _ in WEEKDAYS:
-    LAST_DATE += datetime.timedelta(1)
-    gaps = rng.choice(["zero", "unavailable"])
-    shop = supplied_by(suppliers[:-3], made_up_shop(300, has_gaps=True))
-    report = compare(shop, f"--gaps {gaps}", gaps=gaps, suppliers=suppliers)
-    for words in ["now: buy", "due on", "in about", "may run out", "was raised from"]:
-        assert words in report, f"a report has no '{words}'"
+def check_one_odd_day_in_five_years():
+    """In a long history, one day can be so far out that its chance is too small for a float."""
+    options = Options(history_weeks=260)
+    compare(standing_orders(40, dates(options.history_days(), END_OF_JUNE)), options)
 
-# A supplier with all seven days only adds two sections, whatever its minimum.
-daily = [Supplier(f"daily{minimum}", tuple(WEEKDAYS), minimum) for minimum in [0, 50, 10**6]]
-shop = supplied_by(daily, made_up_shop(300, has_gaps=False))
-with_them = printed_rows(shop, [], daily)
-del with_them["Orders"], with_them["Suppliers"]
-assert with_them == printed_rows(shop, [], [])
 
-# The shop is closed on one to seven weekdays, and its history starts on each weekday in turn.
-reports = []
-for count, gaps in itertools.product(range(1, 8), ["refuse", "zero", "unavailable"]):
-    LAST_DATE += datetime.timedelta(1)
-    closed, weeks = rng.sample(WEEKDAYS, count), rng.choice([1, 5, 52])
-    shop = closed_on(closed, supplied_by(suppliers, made_up_shop(150, has_gaps=gaps != "refuse")))
-    options = f"--closed '{' '.join(closed)}' --gaps {gaps} --history-weeks {weeks}"
-    report = compare(shop, options, weeks, min(weeks, 8), gaps, suppliers, closed)
-    assert "taken as out" in report
-    reports.append(report)
+def check_suppliers_on_each_evening(suppliers):
+    """The last few suppliers have no items. Tonight is each weekday in turn."""
+    for tonight in dates(7, datetime.date(2026, 7, 7)):
+        options = Options(gaps=rng.choice(["zero", "unavailable"]), suppliers=suppliers)
+        shop = supplied_by(suppliers[:-3], made_up_shop(300, tonight, has_gaps=True))
+        report = compare(shop, options)
+        for words in ["now: buy", "due on", "in about", "may run out", "was raised from"]:
+            assert words in report, f"a report has no '{words}'"
 
-for words in [r"due on \w+'", r"due on \w+: buy"]:
-    assert any(re.search(words, report) for report in reports), f"no report has '{words}'"
+
+def check_that_daily_suppliers_only_add_two_sections():
+    """That holds whatever their minimums."""
+    daily = [Supplier(f"daily{minimum}", tuple(WEEKDAYS), minimum) for minimum in [0, 50, 10**6]]
+    shop = supplied_by(daily, made_up_shop(300, datetime.date(2026, 7, 7), has_gaps=False))
+    with_them = printed_rows(shop, Options(suppliers=daily))
+    del with_them["Orders"], with_them["Suppliers"]
+    assert with_them == printed_rows(shop, Options())
+
+
+def check_closed_days(suppliers):
+    """The shop is closed on one to seven weekdays, and its history starts on each one in turn."""
+    cases = list(itertools.product(range(1, 8), ["refuse", "zero", "unavailable"]))
+    reports = []
+    for (count, gaps), tonight in zip(cases, dates(len(cases), datetime.date(2026, 7, 28))):
+        closed, weeks = rng.sample(WEEKDAYS, count), rng.choice([1, 5, 52])
+        options = Options(gaps=gaps, history_weeks=weeks, closed=closed, suppliers=suppliers)
+        shop = supplied_by(suppliers, made_up_shop(150, tonight, has_gaps=gaps != "refuse"))
+        reports.append(compare(closed_on(closed, shop), options))
+
+    assert all("taken as out" in report for report in reports)
+    for words in [r"due on \w+'", r"due on \w+: buy"]:
+        assert any(re.search(words, report) for report in reports), f"no report has '{words}'"
+
+
+def main():
+    check_every_kind_of_answer()
+    check_one_odd_day_in_five_years()
+    suppliers = made_up_suppliers()
+    check_suppliers_on_each_evening(suppliers)
+    check_that_daily_suppliers_only_add_two_sections()
+    check_closed_days(suppliers)
+
+
+if __name__ == "__main__":
+    main()
