@@ -30,6 +30,9 @@ Item = collections.namedtuple(
     defaults=[ANY_EVENING],
 )
 Day = collections.namedtuple("Day", "date sold available")
+Levels = collections.namedtuple("Levels", "of_model advised stretches")
+Replay = collections.namedtuple("Replay", "day_count averaged orders sold shortages")
+Advice = collections.namedtuple("Advice", "counted model average levels order replay")
 
 
 @dataclasses.dataclass(frozen=True)
@@ -144,7 +147,7 @@ def best_model(sales):
     return min(candidates, key=aicc)
 
 
-def reorder_level(item, model, mean, variance):
+def model_level(item, model, mean, variance):
     days, above = days_to_cover(item), 1
     for level, chance in enumerate(chances(model, mean * days, variance * days)):
         above -= chance
@@ -208,8 +211,8 @@ def days_to_replay(days, counted, replay_from):
     return recent, len(given)
 
 
-def replay(item, level, days):
-    """Returns the packs ordered by date, the units sold, and the units short by date."""
+def replay(item, level, days, averaged):
+    """The result has the packs ordered by date, and the units short by date."""
     shelf, due, orders, sold, shortages = level, [], collections.Counter(), 0, {}
     for today, day in enumerate(days):
         shelf += due.count(today) * item.pack_size
@@ -223,7 +226,7 @@ def replay(item, level, days):
         while can_order and shelf + len(due) * item.pack_size < level:
             orders[day.date] += 1
             due.append(today + item.lead_days + 1)
-    return orders, sold, shortages
+    return Replay(len(days), averaged, orders, sold, shortages)
 
 
 def stretch_sales(item, counted):
@@ -243,46 +246,70 @@ def is_outrun(level, stretches, risk_percent):
     return len(stretches) >= 28 and Fraction(100 * outran, len(stretches)) > most_percent
 
 
-def expected_rows(item, rows, days, tonight, closed, replay_from, presumed_out, replayed_packs):
-    """Yields each of the item's rows in the report, with the first word of its section.
-
-    It adds the packs that the replay orders on each date to `replayed_packs`.
-    """
-    counted = days_that_count(days)
-    used, out = len(counted), sum(not day.available for day in days)
-    stock = item.on_hand, item.on_order
-    if all(weekday(day.date) in closed and day not in rows for day in counted):
-        yield "Advice", ["-", 0, out, "-", "-", *stock, "no advice"]
-        yield "Warnings", ["no day shows its demand, so there's no advice"]
-        return
-
-    sales = [day.sold for day in counted]
-    model, mean, variance = best_model(sales)
-    level = model_level = reorder_level(item, model, mean, variance)
+def levels_for(item, fitted, counted):
+    level = of_model = model_level(item, *fitted)
     stretches = stretch_sales(item, counted)
     while is_outrun(level, stretches, item.risk_percent):
         level += 1
+    return Levels(of_model, level, stretches)
 
-    order = reorder(item, level, Fraction(sum(sales), used), tonight, closed)
-    per_day = Decimal(mean).quantize(Decimal("0.01"), ROUND_HALF_UP)
-    yield "Advice", [model, used, out, per_day, level, *stock, order]
 
-    recent, averaged = days_to_replay(days, counted, replay_from)
-    orders, sold, shortages = replay(item, level, recent)
-    replayed_packs.update(orders)
-    if recent:
-        yield "Replay", [len(recent), len(orders), sold, len(shortages), sum(shortages.values())]
+def advise(item, rows, days, tonight, options):
+    """Returns None if the item gets no advice."""
+    counted = days_that_count(days)
+    if all(weekday(day.date) in options.closed and day not in rows for day in counted):
+        return None
+
+    sales = [day.sold for day in counted]
+    fitted, average = best_model(sales), Fraction(sum(sales), len(sales))
+    levels = levels_for(item, fitted, counted)
+    order = reorder(item, levels.advised, average, tonight, options.closed)
+    recent, averaged = days_to_replay(days, counted, dates(options.replay_days(), tonight)[0])
+    replayed = replay(item, levels.advised, recent, averaged)
+    return Advice(counted, fitted[0], average, levels, order, replayed)
+
+
+def days_presumed_out(rows, days, options):
+    out_with_no_row = [day.date for day in set(days) - set(rows) if not day.available]
+    return sum(options.gaps == "zero" or weekday(d) in options.closed for d in out_with_no_row)
+
+
+def advice_cells(item, days, advice):
+    out, stock = sum(not day.available for day in days), (item.on_hand, item.on_order)
+    if not advice:
+        return ["-", 0, out, "-", "-", *stock, "no advice"]
+
+    used, level = len(advice.counted), advice.levels.advised
+    per_day = Decimal(float(advice.average)).quantize(Decimal("0.01"), ROUND_HALF_UP)
+    return [advice.model, used, out, per_day, level, *stock, advice.order]
+
+
+def replay_rows(replayed):
+    """Yields an item's rows on the replay, each with the first word of its section."""
+    day_count, _, orders, sold, shortages = replayed
+    if day_count:
+        yield "Replay", [day_count, len(orders), sold, len(shortages), sum(shortages.values())]
     for date, units in shortages.items():
         yield "Shortages", [date, units]
 
+
+def warnings_for(item, advice, presumed_out, tonight):
+    if not advice:
+        return ["no day shows its demand, so there's no advice"]
+
+    counted, _, average, (of_model, level, stretches), order, replayed = advice
+    used, averaged = len(counted), replayed.averaged
     sold_out = sum(not day.available for day in counted)
-    outran = sum(units > model_level for units in stretches)
+    outran = sum(units > of_model for units in stretches)
     until_delivery = days_until_order(item.supplier, tonight) + item.lead_days
     warnings = [
         (used < 28, f"its level rests on only {with_noun(used, 'day')}"),
         (sold_out, f"demand may be higher, as it sold out on {sold_out} of the days used"),
-        (level == 0 < mean, "it sells, but so little that the accepted risk allows holding none"),
-        (not recent, "no recent day could be replayed"),
+        (
+            level == 0 < average,
+            "it sells, but so little that the accepted risk allows holding none",
+        ),
+        (not replayed.day_count, "no recent day could be replayed"),
         (averaged, f"the replay takes average sales for {with_noun(averaged, 'day')} out"),
         (
             presumed_out,
@@ -290,17 +317,16 @@ def expected_rows(item, rows, days, tonight, closed, replay_from, presumed_out, 
             "so add a yes row if it was back sooner",
         ),
         (
-            level > model_level,
-            f"its level was raised from {model_level}, "
+            level > of_model,
+            f"its level was raised from {of_model}, "
             f"which past sales outran in {outran} of {len(stretches)} stretches",
         ),
         (
-            order.startswith("due") and sum(stock) < Fraction(sum(sales), used) * until_delivery,
+            order.startswith("due") and item.on_hand + item.on_order < average * until_delivery,
             f"may run out before an order on {order[7:10]} could arrive",
         ),
     ]
-    if any(applies for applies, _ in warnings):
-        yield "Warnings", ["; ".join(words for applies, words in warnings if applies)]
+    return [words for applies, words in warnings if applies]
 
 
 def supplier_rows(supplier, shop, advice_rows, replayed_packs, tonight):
@@ -317,6 +343,34 @@ def supplier_rows(supplier, shop, advice_rows, replayed_packs, tonight):
     under_by = minimum - bought if 0 < bought < minimum else 0
     under = sum(packs < minimum for packs in replayed_packs.values())
     yield "Suppliers", [next_order, bought, minimum, under_by, len(replayed_packs), under]
+
+
+def expected_rows(shop, options):
+    """Returns each section's rows as lists of cells, by the first word of its title."""
+    sections, tonight = collections.defaultdict(list), last_date(shop)
+    replayed_packs = collections.defaultdict(collections.Counter)  # by supplier, and then by date
+
+    def add(name, rows):
+        for section, cells in rows:
+            sections[section].append([name, *map(str, cells)])
+
+    for item, rows in shop.items():
+        days = history(rows, tonight, options)
+        advice = advise(item, rows, days, tonight, options)
+        add(item.name, [("Advice", advice_cells(item, days, advice))])
+        if advice:
+            add(item.name, replay_rows(advice.replay))
+            replayed_packs[item.supplier].update(advice.replay.orders)
+        if warnings := warnings_for(item, advice, days_presumed_out(rows, days, options), tonight):
+            add(item.name, [("Warnings", ["; ".join(warnings)])])
+
+    for supplier in options.suppliers:
+        packs = replayed_packs[supplier]
+        add(supplier.name, supplier_rows(supplier, shop, sections["Advice"], packs, tonight))
+
+    if "Shortages" not in sections:
+        sections["The"] = []  # "The replay found no shortages." takes that section's place.
+    return sections
 
 
 def day_of_sales(kind, size):
@@ -420,28 +474,8 @@ def printed_rows(shop, options):
 
 def compare(shop, options):
     """Checks one run of the program, and returns its report's rows as one text."""
-    expected = collections.defaultdict(list)
-    replayed = collections.defaultdict(collections.Counter)
-    tonight, gaps, closed = last_date(shop), options.gaps, options.closed
-    replay_from = dates(options.replay_days(), tonight)[0]
-    for item, rows in shop.items():
-        days = history(rows, tonight, options)
-        out_with_no_row = [day for day in set(days) - set(rows) if not day.available]
-        presumed_out = sum(gaps == "zero" or weekday(day.date) in closed for day in out_with_no_row)
-        packs = replayed[item.supplier]
-        wanted = expected_rows(item, rows, days, tonight, closed, replay_from, presumed_out, packs)
-        for section, cells in wanted:
-            expected[section].append([item.name, *map(str, cells)])
-
-    for supplier in options.suppliers:
-        wanted = supplier_rows(supplier, shop, expected["Advice"], replayed[supplier], tonight)
-        for section, cells in wanted:
-            expected[section].append([supplier.name, *map(str, cells)])
-
-    if "Shortages" not in expected:
-        expected["The"] = []  # "The replay found no shortages." takes that section's place.
-
-    printed, arguments = printed_rows(shop, options), options.arguments()
+    expected, printed = expected_rows(shop, options), printed_rows(shop, options)
+    arguments = options.arguments()
     assert printed.keys() == expected.keys(), printed.keys()
     for section, rows in expected.items():
         for wanted, got in zip(rows, printed[section]):
