@@ -36,11 +36,15 @@ expect_text err 'the output is incomplete'
 expect_exit 0 "$PROGRAM" --help
 expect_text out usage
 
-# The README shows just what its examples print.
+# The README's commands run as they're written, and it shows just what they print.
 project=$(dirname "$0")/..
-expect_exit 0 "$PROGRAM" "$project/example/items.csv" "$project/example/sales.csv"
-mv out examples
-expect_exit 0 "$PROGRAM" "$project/example/items.csv" "$project/example/sales.csv" \
-  --suppliers "$project/example/suppliers.csv"
-cat out >> examples
-sed -n '/^```text$/,/^```$/p' "$project/README.md" | grep -v '^```' | diff - examples
+ln -s "$project/example" example
+sed -n 's|^    tmp/main |"$PROGRAM" |p' "$project/README.md" > commands
+expect_exit 0 sh -e commands
+shown() { sed -n "/^\`\`\`$1\$/,/^\`\`\`\$/p" "$project/README.md" | grep -v '^```'; }
+shown text | diff - out
+
+# Each row that it shows is in one of the first example's files.
+shown csv | while read -r row; do
+  grep -qxF -- "$row" example/*.csv || { echo "no example file has the row $row"; exit 1; }
+done
