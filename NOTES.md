@@ -16,25 +16,14 @@
 13. If I ask after each open day, I'm told how much to buy for every order evening when an item is below its level, even if I'm closed then.
 
 ## Other rules
-- A day marked unavailable counts as demand only if it sold more than the average available day, as when a burst empties the shelf. It then counts as what it sold, with a warning. If no day was available, each day that sold anything counts.
-- A sold-out day that counts is replayed at what it sold, even if other bursts have lifted "Per day" above that. It's in the "Days out" column, but not among the days out in the warning that the replay takes average sales.
-- The replay starts with just the level on the shelf and nothing on order. A sale that's missed is lost, and isn't made up later.
-- The risk is the chance, on an order evening when stock is just at the reorder level, that demand outruns it before the next order could arrive. That's for the supplier's longest wait, so it's less before a shorter one. It isn't a chance per year, or a share of units.
-- Stock on order is taken to arrive within the lead time.
-- "In about N days" counts from the last date in the sales file, at the item's average sales, to the first order evening when the stock is below the level, and not just at it.
-- Only an item that's `due` is warned that it may run out before an order could arrive. That goes by its exact average, and not by the rounded "Per day".
-- The history and the replay end on the last date in the sales file, whichever item has it, listed or not. An item's history starts no earlier than its first row, so a file that leaves out zeros should have a row for the day when each item was first stocked.
-- An item gets no advice, and not a level of zero, if no day counts or only closed days with no row do. It then shows 0 days used. The exit code is still 0.
-- With fewer than four days that count, the model is Poisson. With fewer than 28, there's a warning.
-- The bell curve is only considered if the mean is at least twice the standard deviation, and the bursty model if the variance is more than 1% above the mean.
-- A level of zero means that the item is never reordered. If it does sell, there's a warning.
-- A closed day with no row stays out after a `no` row, or after an open day that `--gaps unavailable` takes as out, even if that day is older than the history.
-- The warning of days taken as out counts the days out with no row that are closed, or all of them under `--gaps zero`. It counts those in the history, even if the `no` row is older. An item with no advice doesn't get it.
-- `--closed` may name all seven days, and then no missing day is refused.
-- A stretch is any `lead_days` + the wait consecutive dates in the history that all count, whatever weekday it starts on, and stretches overlap.
-- The history and the replay are each from 1 to 5,200 weeks, and asking for a replay longer than the history is refused.
-- These are refused: an item or a supplier that's listed twice, two rows for one item and day, negative sales, a date later than tomorrow in UTC, and a file with no rows.
+- The last date in the sales file ends every item's history and replay, whichever item has it, listed or not.
+- The risk is the chance, on an order evening when stock is just at the reorder level, that demand outruns it before the next order could arrive. That's for the supplier's longest wait, so it's less before a shorter one. It isn't a chance per year, or a share of units. Stock on order is taken to arrive within the lead time.
+- A sold-out day that counts is taken at what it sold, with a warning, even if other bursts have lifted "Per day" above that. It's in the "Days out" column, but not among the days out in the warning that the replay takes average sales. If no day was available, each day that sold anything counts.
+- With fewer than four days that count, the model is Poisson. Otherwise the bell curve is only considered if the mean is at least twice the standard deviation, and the bursty model if the variance is more than 1% above the mean.
+- There's a warning if fewer than 28 days count, and if an item sells but has a level of zero. Only an item that's `due` is warned that it may run out, and that goes by its exact average, not the rounded "Per day".
+- An item stays out over days with no row even if it ran out before the history starts. The warning of days taken as out counts only those in the history, and leaves out the open days that `--gaps unavailable` takes as out.
+- An item with no advice shows 0 days used, and its only warning is that it has none. The exit code is still 0.
+- These are refused: an item or a supplier that's listed twice, two rows for one item and day, a date later than tomorrow in UTC, a file with no rows, and a column that's used and comes twice.
 - Sales of items that aren't listed are ignored, with a line on standard error.
-- The days in `order_days` and `--closed` may have several spaces between them, but nothing else, not even a tab.
-- `available` may also be y, true, t, on or 1, or n, false, f, off or 0, in either case.
-- Headings ignore case, spaces and tabs around a cell are dropped even if it's quoted, and other columns are ignored even if they share a heading. A column that's used is refused if it comes twice.
+- Headings ignore case, spaces and tabs around a cell are dropped even if it's quoted, and other columns are ignored even if they share a heading.
+- `available` may also be y, true, t, on or 1, or n, false, f, off or 0, in either case. The days in `order_days` and `--closed` may have several spaces between them, but nothing else, not even a tab.
