@@ -103,6 +103,13 @@ pub fn History.days(self, first: Date, last: Date, gaps: Gaps, closed: Weekdays)
     every day in result { @accounts_for(day, gaps, closed) }
   }
 
+  // A day is marked as closed just when it has no record and falls on a closed weekday.
+  claim if succeeds {
+    every day in result {
+      (day.source is :closed) == (not @has_record(day.date) and closed.has(weekday_of(day.date)))
+    }
+  }
+
   // No day is left out, repeated or out of order.
   claim if succeeds {
     every date: Date {

@@ -152,6 +152,7 @@ fn entry_for(item: Item, sales: Sales, options: Options) -> Entry {
   }
 
   days = days_of(item, sales, options)
+  prove every day in days_that_count(days) { days.has(day) }
   replay_from = weeks_back(sales.last_date, options.weeks_to_replay())
   Entry {
     item,
